@@ -1,0 +1,148 @@
+// A volume's folders, files and symbolic links, and the edits that change them.
+//
+// Each is a node, and a folder gives names to nodes. A file with several names has hard links.
+
+import ./space { Extent, FreeSpace }
+
+pub type NodeId = Size
+
+pub const root: NodeId = 0
+
+// Where a file's bytes are. Only the last sector can be partly used.
+pub data Contents { size: Size = 0, extents: List<Extent> = [] }
+
+pub type Body = folder(Map<Text, NodeId>) | file(Contents) | symlink(Text)
+
+// `links` counts the names that the node has.
+pub data Node { body: Body, links: Size = 0 }
+
+pub type Edit =
+  | new_folder(NodeId)
+  | new_file(NodeId)
+  | new_symlink(NodeId, Text)
+  | link(NodeId, Text, NodeId)  // The folder, the new name and the node that gets it.
+  | unlink(NodeId, Text)  // A node that loses its last name is deleted, with all that it holds.
+  | append(NodeId, Contents)
+  | truncate(NodeId)
+
+// A weight is an upper bound on the bytes that something takes in a snapshot.
+const node_weight = 64
+const extent_weight = 20
+
+pub fn name_weight(name: Str) -> Size { 20 + name.size }
+
+pub data Tree { nodes: Map<NodeId, Node>, next_id: NodeId, weight: Size }
+
+pub fn Tree.new() -> Tree {
+  var tree = Tree { nodes: Map(), next_id: 0, weight: node_weight }
+  tree.add(root, :folder(Map()))
+  tree
+}
+
+pub fn Tree.node(self, id: NodeId) -> edit Node {
+  @nodes.get(id) else panic("an id comes from a folder of this tree")
+}
+
+// Returns none if there's no such name, or if the node isn't a folder.
+pub fn Tree.child(self, folder: NodeId, name: Str) -> NodeId? {
+  :folder(entries) = @node(folder).body else return none
+  entries.get(name)
+}
+
+// Returns the most that this edit can add to a tree's weight.
+pub fn Edit.growth(self) -> Size {
+  match self {
+    :new_folder(_) | :new_file(_) => node_weight
+    :new_symlink(_, target) => node_weight + target.size
+    :link(_, name, _) => name_weight(name)
+    :append(_, more) => extent_weight * more.extents.size
+    :unlink(_, _) | :truncate(_) => 0
+  }
+}
+
+pub fn Tree.apply(edit self, change: Edit, edit space: FreeSpace) {
+  match change {
+    :new_folder(id) => @add(id, :folder(Map()))
+    :new_file(id) => @add(id, :file(Contents {}))
+    :new_symlink(id, target) => @add(id, :symlink(target))
+    :link(folder, name, id) => @link(folder, name, id)
+    :unlink(folder, name) => @unlink(folder, name, edit space)
+    :append(id, more) => @append(id, more, edit space)
+    :truncate(id) => @release(replace(edit @contents(id), Contents {}), edit space)
+  }
+}
+
+// Marks the sectors of every file as used.
+pub fn Tree.occupy_all(self, edit space: FreeSpace) {
+  for _, node in @nodes {
+    :file(contents) = node.body else continue
+    for extent in contents.extents { space.occupy(extent) }
+  }
+}
+
+fn Tree.entries(self, id: NodeId) -> edit Map<Text, NodeId> {
+  if edit @node(id).body is :folder(entries) { entries } else { panic("the node is a folder") }
+}
+
+fn Tree.contents(self, id: NodeId) -> edit Contents {
+  if edit @node(id).body is :file(contents) { contents } else { panic("the node is a file") }
+}
+
+fn Tree.add(edit self, id: NodeId, take body: Body) {
+  require not @nodes.has(id)
+
+  @weight += node_weight
+  if body is :symlink(target) { @weight += target.size }
+  @nodes[id] = Node { body }
+  @next_id = max(@next_id, id + 1)
+}
+
+fn Tree.link(edit self, folder: NodeId, name: Str, id: NodeId) {
+  require @child(folder, name) is none
+
+  @entries(folder)[name] = id
+  @node(id).links += 1
+  @weight += name_weight(name)
+}
+
+fn Tree.unlink(edit self, folder: NodeId, name: Str, edit space: FreeSpace) {
+  var unlinked: List<NodeId> = [@entries(folder).swap_remove(name) else panic("the name exists")]
+  @weight -= name_weight(name)
+  while unlinked.pop() is some(id) {
+    @node(id).links -= 1
+    if @node(id).links > 0 { continue }
+
+    node = @nodes.swap_remove(id) else panic("the node was just read")
+    @weight -= node_weight
+    match node.body {
+      :folder(entries) => for inner_name, inner in entries {
+        @weight -= name_weight(inner_name)
+        unlinked.push(inner)
+      }
+      :file(contents) => @release(contents, edit space)
+      :symlink(target) => @weight -= target.size
+    }
+  }
+}
+
+fn Tree.append(edit self, id: NodeId, more: Contents, edit space: FreeSpace) {
+  edit contents = @contents(id)
+  extents_before = contents.extents.size
+  contents.size += more.size
+  for extent in more.extents {
+    space.occupy(extent)
+    if edit contents.extents.last() is some(last) and last.end == extent.start {
+      last.end = extent.end
+    } else {
+      contents.extents.push(extent)
+    }
+  }
+
+  extents_added = contents.extents.size - extents_before
+  @weight += extent_weight * extents_added
+}
+
+fn Tree.release(edit self, contents: Contents, edit space: FreeSpace) {
+  for extent in contents.extents { space.release(extent) }
+  @weight -= extent_weight * contents.extents.size
+}
