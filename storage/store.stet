@@ -1,0 +1,142 @@
+// Keeps a tree on a disk. Each change is saved whole or not at all.
+//
+// The catalog, which is all but the files' contents, is held in memory and saved in the journal.
+// Contents only go to free sectors, so nothing refers to them until the change is saved.
+
+import bytes { Bytes }
+import uuid { Uuid }
+import ./disk { Disk, Traffic, Unplugged, sector_size, sectors_for }
+import ./journal { Journal }
+import ./refusal { Refusal }
+import ./space { FreeSpace }
+import ./tree { Contents, Edit, NodeId, Tree }
+
+// Anything less has too little room for an empty volume's own records.
+pub type CatalogCapacity = Size where it >= 1024
+
+data Snapshot { id: Uuid, data_sectors: Size, tree: Tree }
+Snapshot is Bytes
+
+data Record { edits: List<Edit> }
+Record is Bytes
+
+// A change that's being put together. Dropping it leaves the store as it was.
+pub type Draft {
+  edits: List<Edit> = [],
+  next_sector: Size = 0,  // This draft has filled the free sectors before this one.
+}
+
+pub fn Draft.new() -> Draft { Draft {} }
+
+pub fn Draft.add(edit self, take change: Edit) { @edits.push(change) }
+
+pub type Store {
+  disk: Disk,
+  journal: Journal,
+  data_sectors: Size,
+  space: FreeSpace,
+  pub readonly id: Uuid,
+  pub readonly tree: Tree,
+}
+
+pub fn Store.format(id: Uuid, capacity: Size, catalog_capacity: CatalogCapacity) -> Store {
+  // With twice the room, a full catalog still leaves space for many records between snapshots.
+  snapshot_limit = 2 * catalog_capacity
+  data_sectors = sectors_for(capacity)
+  tree = Tree.new()
+  var disk = Disk.new(journal.sectors_needed(snapshot_limit) + data_sectors)
+  journal.format(edit disk, snapshot_limit, bytes.encode(Snapshot { id, data_sectors, tree }))
+  opened = journal.open(edit disk).journal
+  Store { disk, journal: opened, data_sectors, space: empty_space(opened, data_sectors), id, tree }
+}
+
+// Plugs the disk in, and replaces all that's in memory with what the disk holds.
+pub fn Store.mount(edit self) {
+  if @disk.is_plugged_in { @disk.unplug(0) }
+  @disk.plug_in()
+  opened = journal.open(edit @disk)
+  snapshot = bytes.try_decode<Snapshot>(opened.snapshot) else panic("its checksum matched")
+
+  @journal = opened.journal
+  @id = snapshot.id
+  @data_sectors = snapshot.data_sectors
+  @tree = snapshot.tree
+  @space = empty_space(@journal, @data_sectors)
+  @tree.occupy_all(edit @space)
+  for record in opened.records {
+    @apply(bytes.try_decode<Record>(record) else panic("its checksum matched"))
+  }
+}
+
+pub fn Store.unplug(edit self, seed: Int) { @disk.unplug(seed) }
+
+pub fn Store.unplug_after(edit self, operations: Size, seed: Int) {
+  @disk.unplug_after(operations, seed)
+}
+
+// What's in memory can be ahead of a disk that was unplugged, so call this before relying on it.
+pub fn Store.check_mounted(self) {
+  if not @disk.is_plugged_in { fail Unplugged {} }
+}
+
+pub fn Store.traffic(self) -> Traffic { @disk.traffic }
+
+pub fn Store.free_sectors(self) -> Size { @space.sectors }
+
+pub fn Store.read(edit self, contents: Contents) -> List<u8> {
+  var buffer = List<u8>()
+  buffer.reserve(contents.size)
+  for extent in contents.extents {
+    size = min(extent.sectors() * sector_size, contents.size - buffer.size)
+    @disk.read_into(extent.start, size, edit buffer)
+  }
+
+  buffer
+}
+
+// Writes bytes to free sectors, and has the draft append them to a file. The file's size so far has
+// to be a whole number of sectors.
+pub fn Store.append(edit self, edit draft: Draft, file: NodeId, contents: [u8]) {
+  extents = @space.find(draft.next_sector, sectors_for(contents.size)) else fail Refusal.disk_full
+  var offset = 0
+  for extent in extents {
+    piece = contents[offset..].first_items(extent.sectors() * sector_size)
+    @disk.write(extent.start, piece)
+    offset += piece.size
+    draft.next_sector = extent.end
+  }
+
+  draft.add(:append(file, Contents { size: contents.size, extents }))
+}
+
+pub fn Store.commit(edit self, take draft: Draft) {
+  growth = draft.edits.sum(change => change.growth())
+  if growth > 0 and @tree.weight + growth > @journal.snapshot_limit() / 2 {
+    fail Refusal.catalog_full
+  }
+
+  @save(Record { edits: draft.edits })
+}
+
+fn Store.save(edit self, record: Record) {
+  @apply(record)
+  encoded = bytes.encode(record)
+  if @journal.has_room_for(encoded) {
+    @journal.append(edit @disk, encoded)
+  } else {
+    snapshot = bytes.encode(@snapshot())
+    @journal.restart(edit @disk, snapshot)
+  }
+}
+
+fn Store.apply(edit self, record: Record) {
+  for change in record.edits { @tree.apply(change, edit @space) }
+}
+
+fn Store.snapshot(self) -> Snapshot {
+  Snapshot { id: @id, data_sectors: @data_sectors, tree: @tree }
+}
+
+fn empty_space(opened: Journal, data_sectors: Size) -> FreeSpace {
+  FreeSpace.new(opened.end(), opened.end() + data_sectors)
+}
