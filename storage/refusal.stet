@@ -1,9 +1,19 @@
 // Why a volume won't do what it was asked. A case that holds a text holds the path at fault.
-pub type Refusal = disk_full | catalog_full
+pub type Refusal =
+  | bad_path(Text)
+  | missing(Text)
+  | not_a_folder(Text)
+  | link_loop(Text)
+  | disk_full
+  | catalog_full
 
 pub Refusal is Shown {
   fn text(self) -> Text {
     match self {
+      :bad_path(path) => "\"{path}\" isn't a path that can be used here"
+      :missing(path) => "{path} doesn't exist"
+      :not_a_folder(path) => "{path} isn't a folder"
+      :link_loop(path) => "{path} leads through too many symbolic links"
       :disk_full => "the volume has no room for more contents (its capacity is used up)"
       :catalog_full => "the volume has no room for more names (its catalog_capacity is used up)"
     }
