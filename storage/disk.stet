@@ -9,6 +9,10 @@ pub const sector_size = 512
 
 pub data Unplugged {}
 
+pub Unplugged is Shown {
+  fn text(self) -> Text { "a volume is unplugged" }
+}
+
 // What a disk has been asked to do since it was made. Each read, write or flush is one operation.
 pub data Traffic { operations: Int = 0, bytes_read: Int = 0, bytes_written: Int = 0 }
 

@@ -2,7 +2,9 @@
 pub type Refusal =
   | bad_path(Text)
   | missing(Text)
+  | exists(Text)
   | not_a_folder(Text)
+  | not_a_file(Text)
   | link_loop(Text)
   | disk_full
   | catalog_full
@@ -12,7 +14,9 @@ pub Refusal is Shown {
     match self {
       :bad_path(path) => "\"{path}\" isn't a path that can be used here"
       :missing(path) => "{path} doesn't exist"
+      :exists(path) => "{path} already exists"
       :not_a_folder(path) => "{path} isn't a folder"
+      :not_a_file(path) => "{path} isn't a file"
       :link_loop(path) => "{path} leads through too many symbolic links"
       :disk_full => "the volume has no room for more contents (its capacity is used up)"
       :catalog_full => "the volume has no room for more names (its catalog_capacity is used up)"

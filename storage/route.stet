@@ -1,7 +1,7 @@
 // Works out where a path leads, following "..", "." and symbolic links as Unix does.
 
 import ./refusal { Refusal }
-import ./tree { NodeId, Tree, root }
+import ./tree { Edit, NodeId, Tree, root }
 
 // As on Linux, a path that follows more symbolic links than this is taken to be a loop.
 const max_links_followed = 40
@@ -17,6 +17,10 @@ pub fn Route.at(start: NodeId) -> Route { Route { names: [], nodes: [start] } }
 pub fn Route.node(self) -> NodeId { @nodes[@names.size] }
 
 pub fn Slot.names(self) -> List<Text> { @folder.names + [@name] }
+
+pub fn Slot.link_to(self, node: NodeId) -> Edit { :link(@folder.node(), @name, node) }
+
+pub fn Slot.unlink(self) -> Edit { :unlink(@folder.node(), @name) }
 
 pub fn path_of(names: [Text]) -> Text { "/{names.join("/")}" }
 

@@ -26,7 +26,7 @@ pub type Draft {
   next_sector: Size = 0,  // This draft has filled the free sectors before this one.
 }
 
-pub fn Draft.new() -> Draft { Draft {} }
+pub fn Draft.new(take edits: List<Edit> = []) -> Draft { Draft { edits } }
 
 pub fn Draft.add(edit self, take change: Edit) { @edits.push(change) }
 

@@ -1,0 +1,147 @@
+// A simulated volume, and the calls that work on it alone.
+
+part of safemove
+
+import uuid
+import ./storage/route { Slot, locate, resolve }
+import ./storage/store { Draft, Store }
+
+pub type CatalogCapacity = store.CatalogCapacity
+pub type Traffic = disk.Traffic
+
+// A small file system on a simulated disk. Paths start with "/". A call that changes a volume takes
+// effect whole or not at all, and is safe from unplugging once it has returned.
+pub type Volume { store: Store }
+
+pub type Kind = folder | file(FileInfo) | symlink(Text)
+
+// Two names on one volume share their contents exactly if they have the same `id`.
+pub data FileInfo { id: Size, size: Size, links: Size }
+
+pub data Entry { name: Text, kind: Kind }
+
+// Makes an empty, mounted volume in memory, with an identity of its own.
+//
+// `capacity` is the bytes of contents that it can hold, in sectors of 512. `catalog_capacity` is
+// the bytes for describing them, of which a file takes about 100 more than its name. It's 64 KiB
+// and a 64th of `capacity` unless you say.
+pub fn Volume.format(capacity: Size, catalog_capacity: CatalogCapacity? = none) -> Volume
+    uses Random {
+  id = uuid.v4(Random.bytes(16))
+  catalog_bytes = catalog_capacity else (65_536 + capacity / 64)
+  formatted = Store.format(id, capacity, catalog_bytes) catch _ {
+    panic("a new disk is plugged in")
+  }
+
+  Volume { store: formatted }
+}
+
+// Pulls the disk out. Calls that need it fail with `Unplugged` until it's mounted again.
+pub fn Volume.unplug(edit self) { @store.unplug(0) }
+
+// Pulls the disk out in the middle of a later call, after this many reads, writes and flushes. The
+// seed decides which of the sectors that weren't flushed are stored, dropped and garbled.
+pub fn Volume.unplug_after(edit self, operations: Size, seed: Int = 0) {
+  @store.unplug_after(operations, seed)
+}
+
+// Plugs the disk in, and reads the volume back from it. One that was mounted is unplugged first.
+pub fn Volume.mount(edit self) fails Unplugged {
+  claim never uses disk.Disk.write
+
+  @store.mount()
+}
+
+pub fn Volume.traffic(self) -> Traffic { @store.traffic() }
+
+pub fn Volume.free_bytes(self) -> Size fails Unplugged {
+  @store.check_mounted()
+  @store.free_sectors() * disk.sector_size
+}
+
+// Returns what a folder holds, in order of name.
+pub fn Volume.list(self, path: Str) -> List<Entry> fails Unplugged | Refusal {
+  @store.check_mounted()
+  :folder(entries) =
+    @store.tree.node(resolve(@store.tree, path).node()).body else fail Refusal.not_a_folder(path)
+
+  entries.map((name, id) => Entry { name, kind: @kind_of(id) }).sorted_by(entry => entry.name[..])
+}
+
+pub fn Volume.read_file(edit self, path: Str) -> List<u8> fails Unplugged | Refusal {
+  @store.check_mounted()
+  :file(contents) =
+    @store.tree.node(resolve(@store.tree, path).node()).body else fail Refusal.not_a_file(path)
+
+  @store.read(contents)
+}
+
+// Creates a file, or replaces the contents of one for all of its hard links. The old contents keep
+// their space until the new ones are safe. A symbolic link has to lead to a file that exists.
+pub fn Volume.write_file(edit self, path: Str, contents: [u8]) fails Unplugged | Refusal {
+  slot = @slot_to_change(path)
+  var draft = Draft.new(), file = @store.tree.next_id
+  if slot.node is none {
+    draft.add(:new_file(file))
+    draft.add(slot.link_to(file))
+  } else {
+    file = @file_to_change(path)
+    draft.add(:truncate(file))
+  }
+
+  @store.append(edit draft, file, contents)
+  @store.commit(draft)
+}
+
+pub fn Volume.make_folder(edit self, path: Str) fails Unplugged | Refusal {
+  slot = @free_slot(path)
+  folder = @store.tree.next_id
+  @store.commit(Draft.new([:new_folder(folder), slot.link_to(folder)]))
+}
+
+// Gives an existing file another name. The arguments are in the order that `ln` takes them.
+pub fn Volume.hard_link(edit self, existing: Str, path: Str) fails Unplugged | Refusal {
+  slot = @free_slot(path)
+  @store.commit(Draft.new([slot.link_to(@file_to_change(existing))]))
+}
+
+// Makes a symbolic link at `path`. Its target can be relative, and needn't exist.
+pub fn Volume.symlink(edit self, target: Str, path: Str) fails Unplugged | Refusal {
+  slot = @free_slot(path)
+  if target.is_empty() { fail Refusal.bad_path(target) }
+  link = @store.tree.next_id
+  @store.commit(Draft.new([:new_symlink(link, target), slot.link_to(link)]))
+}
+
+// Removes a file's name, a symbolic link, or a folder with all that it holds.
+pub fn Volume.remove_all(edit self, path: Str) fails Unplugged | Refusal {
+  slot = @slot_to_change(path)
+  if slot.node is none { fail Refusal.missing(path) }
+  @store.commit(Draft.new([slot.unlink()]))
+}
+
+fn Volume.kind_of(self, id: Size) -> Kind {
+  node = @store.tree.node(id)
+  match node.body {
+    :folder(_) => :folder
+    :file(contents) => :file(FileInfo { id, size: contents.size, links: node.links })
+    :symlink(target) => :symlink(target)
+  }
+}
+
+fn Volume.slot_to_change(self, path: Str) -> Slot {
+  @store.check_mounted()
+  locate(@store.tree, path)
+}
+
+fn Volume.free_slot(self, path: Str) -> Slot {
+  slot = @slot_to_change(path)
+  if slot.node is not none { fail Refusal.exists(path) }
+  slot
+}
+
+fn Volume.file_to_change(self, path: Str) -> Size {
+  file = resolve(@store.tree, path).node()
+  if @store.tree.node(file).body is not :file(_) { fail Refusal.not_a_file(path) }
+  file
+}
