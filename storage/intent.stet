@@ -1,5 +1,18 @@
 // The record that each of two volumes keeps of a move between them.
 
+import uuid { Uuid }
+import ./tree { NodeId, name_weight }
+
+const fixed_weight = 160
+
+pub type MoveId = Uuid
+
+// The names that lead from a volume's root to a folder other than the root, with no symbolic links.
+pub type FolderPath = List<Text> where it.size > 0
+
+// What both volumes agree to. `source` and `target` are their ids.
+pub data Terms { id: MoveId, source: Uuid, target: Uuid, from: FolderPath, to: FolderPath }
+
 // How far a move has come, as one volume knows it.
 pub type Phase =
   // On the source:
@@ -10,3 +23,26 @@ pub type Phase =
   | copying      // Part of the folder is here, under a hidden name.
   | complete     // All of it is, and only the source knows whose it is.
   | published    // The folder is visible here. The source may still have the original to delete.
+
+// How much of the folder the target has.
+pub data Progress {
+  first_node: NodeId = 0,  // The copy's own id. The ids after it are set aside for what it holds.
+  copied: Size = 0,        // A position in the folder's manifest.
+}
+
+pub data Intent { terms: Terms, phase: Phase, progress: Progress = Progress {} }
+
+// The folder's name in the hidden root of either volume.
+pub fn Terms.hidden_name(self) -> Text { "{@id}" }
+
+// An upper bound on the bytes that this takes in a snapshot. It includes the name that the move has
+// yet to give the folder, so that a full catalog can't stop a move that has been copied.
+pub fn Intent.weight(self) -> Size {
+  name_to_come = match @phase {
+    :offered => name_weight(@terms.hidden_name())
+    :copying | :complete => name_weight(@terms.to[@terms.to.size - 1])
+    :withdrawn | :handed_over | :published => 0
+  }
+
+  fixed_weight + (@terms.from + @terms.to).sum(name => name_weight(name)) + name_to_come
+}

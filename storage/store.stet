@@ -1,4 +1,4 @@
-// Keeps a tree on a disk. Each change is saved whole or not at all.
+// Keeps a tree and its moves' intent records on a disk. Each change is saved whole or not at all.
 //
 // The catalog, which is all but the files' contents, is held in memory and saved in the journal.
 // Contents only go to free sectors, so nothing refers to them until the change is saved.
@@ -6,6 +6,7 @@
 import bytes { Bytes }
 import uuid { Uuid }
 import ./disk { Disk, Traffic, Unplugged, sector_size, sectors_for }
+import ./intent { Intent, MoveId, Phase }
 import ./journal { Journal }
 import ./refusal { Refusal }
 import ./space { FreeSpace }
@@ -14,10 +15,13 @@ import ./tree { Contents, Edit, NodeId, Tree }
 // Anything less has too little room for an empty volume's own records.
 pub type CatalogCapacity = Size where it >= 1024
 
-data Snapshot { id: Uuid, data_sectors: Size, tree: Tree }
+data Snapshot { id: Uuid, data_sectors: Size, tree: Tree, intents: Map<MoveId, Intent> }
 Snapshot is Bytes
 
-data Record { edits: List<Edit> }
+// With no intent, the move is forgotten.
+data IntentChange { id: MoveId, intent: Intent? }
+
+data Record { edits: List<Edit>, move: IntentChange? = none }
 Record is Bytes
 
 // A change that's being put together. Dropping it leaves the store as it was.
@@ -37,6 +41,7 @@ pub type Store {
   space: FreeSpace,
   pub readonly id: Uuid,
   pub readonly tree: Tree,
+  pub readonly intents: Map<MoveId, Intent> = Map(),
 }
 
 pub fn Store.format(id: Uuid, capacity: Size, catalog_capacity: CatalogCapacity) -> Store {
@@ -45,7 +50,8 @@ pub fn Store.format(id: Uuid, capacity: Size, catalog_capacity: CatalogCapacity)
   data_sectors = sectors_for(capacity)
   tree = Tree.new()
   var disk = Disk.new(journal.sectors_needed(snapshot_limit) + data_sectors)
-  journal.format(edit disk, snapshot_limit, bytes.encode(Snapshot { id, data_sectors, tree }))
+  snapshot = Snapshot { id, data_sectors, tree, intents: Map() }
+  journal.format(edit disk, snapshot_limit, bytes.encode(snapshot))
   opened = journal.open(edit disk).journal
   Store { disk, journal: opened, data_sectors, space: empty_space(opened, data_sectors), id, tree }
 }
@@ -61,6 +67,7 @@ pub fn Store.mount(edit self) {
   @id = snapshot.id
   @data_sectors = snapshot.data_sectors
   @tree = snapshot.tree
+  @intents = snapshot.intents
   @space = empty_space(@journal, @data_sectors)
   @tree.occupy_all(edit @space)
   for record in opened.records {
@@ -82,6 +89,8 @@ pub fn Store.check_mounted(self) {
 pub fn Store.traffic(self) -> Traffic { @disk.traffic }
 
 pub fn Store.free_sectors(self) -> Size { @space.sectors }
+
+pub fn Store.phase_of(self, id: MoveId) -> Phase? { @intents.get(id)?.phase }
 
 pub fn Store.read(edit self, contents: Contents) -> List<u8> {
   var buffer = List<u8>()
@@ -109,16 +118,21 @@ pub fn Store.append(edit self, edit draft: Draft, file: NodeId, contents: [u8]) 
   draft.add(:append(file, Contents { size: contents.size, extents }))
 }
 
-pub fn Store.commit(edit self, take draft: Draft) {
-  growth = draft.edits.sum(change => change.growth())
-  if growth > 0 and @tree.weight + growth > @journal.snapshot_limit() / 2 {
-    fail Refusal.catalog_full
-  }
+pub fn Store.commit(edit self, take draft: Draft) { @save(Record { edits: draft.edits }) }
 
-  @save(Record { edits: draft.edits })
+// Saves a move's intent record, in the same write as the draft.
+pub fn Store.record(edit self, take intent: Intent, take draft: Draft = Draft.new()) {
+  @save(Record { edits: draft.edits, move: IntentChange { id: intent.terms.id, intent } })
+}
+
+// Removes a move's intent record, in the same write as the draft.
+pub fn Store.forget(edit self, id: MoveId, take draft: Draft = Draft.new()) {
+  @save(Record { edits: draft.edits, move: IntentChange { id, intent: none } })
 }
 
 fn Store.save(edit self, record: Record) {
+  if not @has_room_for(record) { fail Refusal.catalog_full }
+
   @apply(record)
   encoded = bytes.encode(record)
   if @journal.has_room_for(encoded) {
@@ -131,10 +145,36 @@ fn Store.save(edit self, record: Record) {
 
 fn Store.apply(edit self, record: Record) {
   for change in record.edits { @tree.apply(change, edit @space) }
+  move = record.move else return
+  if move.intent is some(intent) {
+    @intents[move.id] = intent
+  } else {
+    _ = @intents.swap_remove(move.id)
+  }
+}
+
+// Only the offer that starts a move may use the second half of a snapshot's room. That lets folders
+// be moved off a volume whose catalog is full.
+fn Store.has_room_for(self, record: Record) -> Bool {
+  var growth = record.edits.sum(change => Int(change.growth()))
+  var limit = @journal.snapshot_limit() / 2
+  if record.move is some(move) {
+    if @intents.get(move.id) is some(replaced) { growth -= replaced.weight() }
+    if move.intent is some(intent) {
+      growth += intent.weight()
+      if intent.phase == :offered { limit = @journal.snapshot_limit() }
+    }
+  }
+
+  growth <= 0 or @weight() + growth <= limit
+}
+
+fn Store.weight(self) -> Size {
+  @tree.weight + @intents.map((_, intent) => intent.weight()).sum()
 }
 
 fn Store.snapshot(self) -> Snapshot {
-  Snapshot { id: @id, data_sectors: @data_sectors, tree: @tree }
+  Snapshot { id: @id, data_sectors: @data_sectors, tree: @tree, intents: @intents }
 }
 
 fn empty_space(opened: Journal, data_sectors: Size) -> FreeSpace {

@@ -1,3 +1,4 @@
+import ./intent { Progress, Terms }
 import ./tree { root }
 
 fn small_store() -> Store { Store.format(uuid.max_value, 4096, 1024) }
@@ -80,4 +81,38 @@ test "a snapshot is no larger than its weight" (first: Huge, name: Text, files: 
 
   store.apply(Record { edits })
   expect bytes.encode(store.snapshot()).size <= store.tree.weight
+}
+
+fn intent_for(name: Str, phase: Phase) -> Intent {
+  id = uuid.max_value
+  Intent { terms: Terms { id, source: id, target: id, from: [name], to: [name, name] }, phase }
+}
+
+test "an intent record is no larger than its weight" (name: Text, phase: Phase, large: Huge) {
+  var store = small_store(), intent = intent_for(name, phase)
+  intent.progress = Progress { first_node: large, copied: large }
+  size_before = bytes.encode(store.snapshot()).size
+  store.intents[intent.terms.id] = intent
+  expect bytes.encode(store.snapshot()).size - size_before <= intent.weight()
+}
+
+test "an intent record is saved in the same write as its edits" {
+  intent = intent_for("scans", :copying)
+  var store = small_store()
+  for round in 0..12 {
+    draft = Draft.new([:new_folder(10 + round), :link(root, "scans", 10 + round)])
+    for operations in 0..5 {
+      var interrupted = copy store
+      interrupted.unplug_after(operations, round)
+      interrupted.record(intent, draft) catch Unplugged(_) {}
+      interrupted.mount()
+      has_folder = interrupted.tree.child(root, "scans") is not none
+      expect interrupted.intents.values() == if has_folder { [intent].list() } else { [] }
+    }
+
+    store.record(intent, draft)
+    store.mount()
+    expect store.phase_of(intent.terms.id) == :copying
+    store.forget(intent.terms.id, Draft.new([:unlink(root, "scans")]))
+  }
 }

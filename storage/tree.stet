@@ -8,6 +8,9 @@ pub type NodeId = Size
 
 pub const root: NodeId = 0
 
+// Holds the folders of unfinished moves. Nothing under `root` leads to it.
+pub const hidden_root: NodeId = 1
+
 // Where a file's bytes are. Only the last sector can be partly used.
 pub data Contents { size: Size = 0, extents: List<Extent> = [] }
 
@@ -24,6 +27,7 @@ pub type Edit =
   | unlink(NodeId, Text)  // A node that loses its last name is deleted, with all that it holds.
   | append(NodeId, Contents)
   | truncate(NodeId)
+  | reserve_ids_below(NodeId)
 
 // A weight is an upper bound on the bytes that something takes in a snapshot.
 const node_weight = 64
@@ -36,6 +40,7 @@ pub data Tree { nodes: Map<NodeId, Node>, next_id: NodeId, weight: Size }
 pub fn Tree.new() -> Tree {
   var tree = Tree { nodes: Map(), next_id: 0, weight: node_weight }
   tree.add(root, :folder(Map()))
+  tree.add(hidden_root, :folder(Map()))
   tree
 }
 
@@ -56,7 +61,7 @@ pub fn Edit.growth(self) -> Size {
     :new_symlink(_, target) => node_weight + target.size
     :link(_, name, _) => name_weight(name)
     :append(_, more) => extent_weight * more.extents.size
-    :unlink(_, _) | :truncate(_) => 0
+    :unlink(_, _) | :truncate(_) | :reserve_ids_below(_) => 0
   }
 }
 
@@ -69,6 +74,7 @@ pub fn Tree.apply(edit self, change: Edit, edit space: FreeSpace) {
     :unlink(folder, name) => @unlink(folder, name, edit space)
     :append(id, more) => @append(id, more, edit space)
     :truncate(id) => @release(replace(edit @contents(id), Contents {}), edit space)
+    :reserve_ids_below(id) => @next_id = max(@next_id, id)
   }
 }
 
