@@ -18,6 +18,11 @@ pub fn Route.node(self) -> NodeId { @nodes[@names.size] }
 
 pub fn Slot.names(self) -> List<Text> { @folder.names + [@name] }
 
+// Returns the route to the node that's in the slot.
+pub fn Slot.route(self) -> Route? {
+  Route { names: @names(), nodes: @folder.nodes + [try @node] }
+}
+
 pub fn Slot.link_to(self, node: NodeId) -> Edit { :link(@folder.node(), @name, node) }
 
 pub fn Slot.unlink(self) -> Edit { :unlink(@folder.node(), @name) }
@@ -42,6 +47,40 @@ pub fn locate(tree: Tree, path: Str) -> Slot {
 
   folder = resolve(tree, "{folder_path}/") catch :bad_path(_) { fail Refusal.bad_path(path) }
   Slot { folder, name, node: tree.child(folder.node(), name) }
+}
+
+// Returns the slot with exactly these names, and follows no symbolic link on the way.
+pub fn slot_at(tree: Tree, names: [Text]) -> Slot {
+  require names.size > 0
+
+  var folder = Route.at(root)
+  for depth, name in names[..names.size - 1] {
+    child = tree.child(folder.node(), name) else fail Refusal.missing(path_of(names[..depth + 1]))
+    folder.enter(name, child)
+    if tree.node(child).body is not :folder(_) { fail Refusal.not_a_folder(path_of(folder.names)) }
+  }
+
+  name = names[names.size - 1]
+  Slot { folder, name, node: tree.child(folder.node(), name) }
+}
+
+// Visits all that's under a folder, at any depth. A folder comes before what it holds, and the
+// order depends on nothing but the names.
+pub fn each_under(tree: Tree, folder: Route, visit: fn(Route)) {
+  var route = copy folder, pending = List<(Size, Str, NodeId)>()
+  loop {
+    if tree.node(route.node()).body is :folder(entries) {
+      first = pending.size
+      for name, node in entries { pending.push((route.names.size, name, node)) }
+      pending[first..].sort_by(entry => entry.1)
+      pending[first..].reverse()
+    }
+
+    (depth, name, node) = pending.pop() else return
+    while route.names.size > depth { route.leave() }
+    route.enter(name, node)
+    visit(route)
+  }
 }
 
 // Moves along a path, which starts from here unless it begins with a slash.

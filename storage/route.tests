@@ -46,3 +46,16 @@ test "a slot needs a name, and a path from the root" {
   path = each("", "/", "/a/..", "/a/.", "a", "a/b")
   expect locate(sample(), path) fails :bad_path(_)
 }
+
+test "exact names aren't looked up through a symbolic link" {
+  expect slot_at(sample(), ["a", "b", "page"]).node == 12
+  expect slot_at(sample(), ["a", "down", "page"]) fails :not_a_folder("/a/down")
+  expect slot_at(sample(), ["a", "c", "page"]) fails :missing("/a/c")
+}
+
+test "a folder is visited in order of name" {
+  tree = sample()
+  var paths = List<Text>()
+  each_under(tree, resolve(tree, "/a"), found => paths.push(path_of(found.names)))
+  expect paths == ["/a/b", "/a/b/page", "/a/dead", "/a/down", "/a/loop", "/a/up", "/a/whole"]
+}

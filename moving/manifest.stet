@@ -1,0 +1,84 @@
+// Lists the work of copying a folder, in an order that's the same each time.
+//
+// The work is counted in units, one for each name and one for each sector of contents. So a single
+// number says how far a copy has come, and a batch is a range of units. The folder can't change
+// while it's offered, so its manifest is worked out again when a move resumes, and never saved.
+
+import ../storage/disk { sector_size, sectors_for }
+import ../storage/route { Route, each_under }
+import ../storage/tree { Contents, Edit, NodeId, Tree }
+
+// Bytes to read from the source, starting at a sector, and append to a file on the target.
+pub data Run { file: NodeId, sector: Size, size: Size }
+
+pub type Task =
+  | new_node(Edit, Edit)  // Makes a node on the target, and gives it its first name.
+  | hard_link(Edit)
+  | contents(Run)
+
+// `start` and `end` are positions, in units.
+type Item { start: Size, end: Size, task: Task }
+
+pub type Manifest {
+  items: List<Item> = [],
+  pub readonly units: Size = 0,
+  pub readonly first_node: NodeId,  // The copy of the folder itself.
+  pub readonly end_node: NodeId,    // The copies of what it holds have the ids between the two.
+}
+
+pub fn Manifest.of(tree: Tree, folder: Route, first_node: NodeId) -> Manifest {
+  var manifest = Manifest { first_node, end_node: first_node + 1 }
+  var copies = Map.of_pairs([(folder.node(), first_node)])
+  each_under(tree, folder, found => {
+    depth = found.names.size - 1
+    parent = copies.get(found.nodes[depth]) else panic("a folder comes before what it holds")
+    if copies.get(found.node()) is some(shared_copy) {
+      manifest.add(1, :hard_link(:link(parent, found.names[depth], shared_copy)))
+      return
+    }
+
+    id = manifest.end_node
+    manifest.end_node += 1
+    link = Edit.link(parent, found.names[depth], id)
+    node = tree.node(found.node())
+    if node.links > 1 or node.body is :folder(_) { copies[found.node()] = id }
+    match node.body {
+      :folder(_) => manifest.add(1, :new_node(:new_folder(id), link))
+      :symlink(target) => manifest.add(1, :new_node(:new_symlink(id, target), link))
+      :file(contents) => {
+        manifest.add(1, :new_node(:new_file(id), link))
+        manifest.add_contents(id, contents)
+      }
+    }
+  })
+
+  manifest
+}
+
+// Returns the tasks for the units from `start` up to `end`.
+pub fn Manifest.tasks(self, start: Size, end: Size) -> List<Task> {
+  rest = @items[@items.partition_point(item => item.end <= start)..]
+  rest[..rest.partition_point(item => item.start < end)].map(item => item.task_within(start, end))
+}
+
+fn Item.task_within(self, start: Size, end: Size) -> Task {
+  :contents(run) = @task else return @task
+  first_sector = max(start - @start, 0)
+  end_byte = min((end - @start) * sector_size, run.size)
+  size = end_byte - first_sector * sector_size
+  :contents(Run { file: run.file, sector: run.sector + first_sector, size })
+}
+
+fn Manifest.add_contents(edit self, file: NodeId, contents: Contents) {
+  var left = contents.size
+  for extent in contents.extents {
+    size = min(extent.sectors() * sector_size, left)
+    @add(sectors_for(size), :contents(Run { file, sector: extent.start, size }))
+    left -= size
+  }
+}
+
+fn Manifest.add(edit self, units: Size, take task: Task) {
+  @items.push(Item { start: @units, end: @units + units, task })
+  @units += units
+}
