@@ -2,10 +2,6 @@
 
 part of safemove
 
-import uuid
-import ./storage/route { Slot, locate, resolve }
-import ./storage/store { Draft, Store }
-
 pub type CatalogCapacity = store.CatalogCapacity
 pub type Traffic = disk.Traffic
 

@@ -55,6 +55,11 @@ pub fn Manifest.of(tree: Tree, folder: Route, first_node: NodeId) -> Manifest {
   manifest
 }
 
+// Returns how many sectors the files' contents take.
+pub fn Manifest.sectors(self) -> Int {
+  @items.sum(item => if item.task is :contents(run) { sectors_for(run.size) } else { 0 })
+}
+
 // Returns the tasks for the units from `start` up to `end`.
 pub fn Manifest.tasks(self, start: Size, end: Size) -> List<Task> {
   rest = @items[@items.partition_point(item => item.end <= start)..]

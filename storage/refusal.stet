@@ -8,6 +8,7 @@ pub type Refusal =
   | link_loop(Text)
   | disk_full
   | catalog_full
+  | same_volume
 
 pub Refusal is Shown {
   fn text(self) -> Text {
@@ -20,6 +21,7 @@ pub Refusal is Shown {
       :link_loop(path) => "{path} leads through too many symbolic links"
       :disk_full => "the volume has no room for more contents (its capacity is used up)"
       :catalog_full => "the volume has no room for more names (its catalog_capacity is used up)"
+      :same_volume => "the two volumes are copies of one volume"
     }
   }
 }

@@ -103,6 +103,8 @@ pub fn Store.read(edit self, contents: Contents) -> List<u8> {
   buffer
 }
 
+pub fn Store.read_run(edit self, sector: Size, size: Size) -> List<u8> { @disk.read(sector, size) }
+
 // Writes bytes to free sectors, and has the draft append them to a file. The file's size so far has
 // to be a whole number of sectors.
 pub fn Store.append(edit self, edit draft: Draft, file: NodeId, contents: [u8]) {

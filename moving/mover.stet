@@ -1,0 +1,165 @@
+// Carries out the protocol's steps on two stores.
+
+import ../storage/intent { FolderPath, Intent, MoveId, Phase, Progress, Terms }
+import ../storage/refusal { Refusal }
+import ../storage/route { Slot, path_of, slot_at }
+import ../storage/store { Draft, Store }
+import ../storage/tree { hidden_root }
+import ./manifest { Manifest }
+import ./protocol { Records, can_follow, next_step }
+
+pub type BatchSectors = Size where it >= 1
+
+pub type Outcome =
+  | moved                // The folder is on the target.
+  | retreated(Refusal?)  // It's on the source. This has the reason if the target has just refused.
+  | mismatched           // The volumes' records contradict each other, so nothing was touched.
+
+// Takes a move from wherever it stands to its end.
+pub fn settle(
+  edit source: Store,
+  edit target: Store,
+  terms: Terms,
+  batch: BatchSectors,
+) -> Outcome {
+  claim if succeeds and result is not :mismatched {
+    source.phase_of(terms.id) is none and target.phase_of(terms.id) is none
+  }
+
+  manifest = manifest_for(source, target, terms)
+  var outcome: Outcome = if source.phase_of(terms.id) == :withdrawn {
+    :retreated(none)
+  } else {
+    :moved
+  }
+
+  loop {
+    match next_step(source.phase_of(terms.id), target.phase_of(terms.id)) {
+      :done => return outcome
+      :mismatch => return :mismatched
+      else => take_step(edit source, edit target, terms, manifest, batch) catch Refusal(reason) {
+        withdraw(edit source, terms)
+        outcome = :retreated(reason)
+      }
+    }
+  }
+}
+
+// Decides that the folder stays where it is. The source can do this alone.
+pub fn withdraw(edit source: Store, terms: Terms) {
+  require source.phase_of(terms.id) == :offered
+
+  source.record(Intent { terms, phase: :withdrawn })
+}
+
+spec fn records(source: Store, target: Store, id: MoveId) -> Records {
+  Records { source: source.phase_of(id), target: target.phase_of(id) }
+}
+
+fn take_step(
+  edit source: Store,
+  edit target: Store,
+  terms: Terms,
+  manifest: Manifest?,
+  batch: BatchSectors,
+) {
+  // This ties the code to the laws in proved.stet.
+  claim can_follow(records(old source, old target, terms.id), records(source, target, terms.id))
+
+  claim before hand_over { (old target).phase_of(terms.id) == :complete }
+  claim before publish { (old source).phase_of(terms.id) == :handed_over }
+
+  match next_step(source.phase_of(terms.id), target.phase_of(terms.id)) {
+    :accept => accept(edit target, terms, manifest else panic("the folder is offered"))
+    :copy_batch => copy_batch(
+      edit source,
+      edit target,
+      terms,
+      manifest else panic("the folder is offered"),
+      batch,
+    )
+    :hand_over => hand_over(edit source, terms)
+    :publish => publish(edit target, terms)
+    :delete_original => delete_hidden(edit source, terms)
+    :discard_copy => delete_hidden(edit target, terms)
+    :forget_on_source => source.forget(terms.id)
+    :forget_on_target => target.forget(terms.id)
+    :done | :mismatch => {}
+  }
+}
+
+// Returns none if the move is past copying.
+fn manifest_for(source: Store, target: Store, terms: Terms) -> Manifest? {
+  if source.phase_of(terms.id) != :offered { return none }
+  folder = held_slot(source, terms.from).route() else panic("an offered folder can't be removed")
+  first_node = target.intents.get(terms.id)?.progress.first_node else target.tree.next_id
+  Manifest.of(source.tree, folder, first_node)
+}
+
+// Records the move on the target, and starts the hidden copy. Anything may have happened there
+// since the offer was made.
+fn accept(edit target: Store, terms: Terms, manifest: Manifest) {
+  if slot_at(target.tree, terms.to).node is not none { fail Refusal.exists(path_of(terms.to)) }
+  if manifest.sectors() > target.free_sectors() { fail Refusal.disk_full }
+
+  draft = Draft.new([
+    :new_folder(manifest.first_node),
+    :link(hidden_root, terms.hidden_name(), manifest.first_node),
+    :reserve_ids_below(manifest.end_node),
+  ])
+
+  progress = Progress { first_node: manifest.first_node, copied: 0 }
+  target.record(Intent { terms, phase: :copying, progress }, draft)
+}
+
+// Copies the next batch, and saves the new position in the same write.
+fn copy_batch(
+  edit source: Store,
+  edit target: Store,
+  terms: Terms,
+  manifest: Manifest,
+  batch: BatchSectors,
+) {
+  var progress = copy progress_of(target, terms), draft = Draft.new()
+  end = min(progress.copied + batch, manifest.units)
+  for task in take manifest.tasks(progress.copied, end) {
+    match take task {
+      :new_node(create, link) => {
+        draft.add(create)
+        draft.add(link)
+      }
+      :hard_link(link) => draft.add(link)
+      :contents(run) => target.append(edit draft, run.file, source.read_run(run.sector, run.size))
+    }
+  }
+
+  progress.copied = end
+  phase: Phase = if end == manifest.units { :complete } else { :copying }
+  target.record(Intent { terms, phase, progress }, draft)
+}
+
+// The decisive write. It hides the original, and records that the folder is the target's.
+fn hand_over(edit source: Store, terms: Terms) {
+  slot = held_slot(source, terms.from)
+  folder = slot.node else panic("an offered folder can't be removed")
+  hide = Draft.new([:link(hidden_root, terms.hidden_name(), folder), slot.unlink()])
+  source.record(Intent { terms, phase: :handed_over }, hide)
+}
+
+fn publish(edit target: Store, terms: Terms) {
+  link = held_slot(target, terms.to).link_to(progress_of(target, terms).first_node)
+  show = Draft.new([link, :unlink(hidden_root, terms.hidden_name())])
+  target.record(Intent { terms, phase: :published }, show)
+}
+
+fn delete_hidden(edit store: Store, terms: Terms) {
+  store.forget(terms.id, Draft.new([:unlink(hidden_root, terms.hidden_name())]))
+}
+
+fn progress_of(target: Store, terms: Terms) -> Progress {
+  target.intents.get(terms.id)?.progress else panic("the target has accepted the move")
+}
+
+fn held_slot(store: Store, names: FolderPath) -> Slot {
+  slot_at(store.tree, names) catch _ { panic("the folders above a held path can't be removed") }
+}

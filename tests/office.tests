@@ -1,0 +1,73 @@
+// What the tests of moves share: two volumes, and a way to compare folders.
+
+import random
+import safemove { Volume, move_folder }
+
+pub const capacity = 32_768
+pub const batch_sectors = 4
+
+pub data Office { desk: Volume, usb: Volume }
+
+pub fn scan(seed: Int, size: Size) -> List<u8> {
+  var rng = random.new(seed)
+  rng.bytes(size)
+}
+
+// The desk has /scans/jan, and the removable disk has /archive. Both have a gap in their used
+// space, so that a file is split on each, and journals so short that a move takes snapshots.
+pub fn Office.new() -> Office {
+  var desk = with_gap("/scans", 1000)
+  desk.make_folder("/scans/jan")
+  desk.make_folder("/scans/jan/empty")
+  desk.make_folder("/scans/jan/signed")
+  desk.write_file("/scans/jan/lease", scan(1, 5000))
+  desk.write_file("/scans/jan/blank", "")
+  desk.write_file("/scans/jan/signed/order", scan(2, 1024))
+  desk.hard_link("/scans/jan/lease", "/scans/jan/signed/lease")
+  desk.symlink("signed/order", "/scans/jan/latest")
+  Office { desk, usb: with_gap("/archive", 500) }
+}
+
+fn with_gap(folder: Str, gap: Size) -> Volume {
+  var volume = Volume.format(capacity, 3000)
+  volume.make_folder(folder)
+  volume.write_file("/gap", scan(0, gap))
+  volume.write_file("/other", "not part of the move")
+  volume.remove_all("/gap")
+  volume
+}
+
+pub fn Office.move(edit self) {
+  move_folder(edit @desk, "/scans/jan", edit @usb, "/archive/2027", batch_sectors)
+}
+
+// What a user can see at one path. A file's `first_name` is the first path that shares its
+// contents.
+pub type Seen = folder | file(SeenFile) | symlink(Text)
+pub data SeenFile { contents: List<u8>, first_name: Text, links: Size }
+
+// Returns all that's under a folder, by relative path, or none if there's no such folder.
+pub fn look_at(edit volume: Volume, top: Str) -> Map<Text, Seen>? {
+  _ = volume.list(top) catch :missing(_) { return none }
+
+  var seen = Map<Text, Seen>(), first_names = Map<Int, Text>(), folders: List<Text> = [""]
+  while folders.pop() is some(folder) {
+    for entry in volume.list("{top}{folder}") {
+      path = "{folder}/{entry.name}"
+      seen[path] = match entry.kind {
+        :folder => {
+          folders.push(path)
+          :folder
+        }
+        :file(info) => :file(SeenFile {
+          contents: volume.read_file("{top}{path}"),
+          first_name: first_names.get_or_insert(info.id, path),
+          links: info.links,
+        })
+        :symlink(target) => :symlink(target)
+      }
+    }
+  }
+
+  seen
+}
