@@ -9,7 +9,7 @@ import ./moving/mover
 import ./storage/disk
 import ./storage/intent { Intent, Terms }
 import ./storage/refusal
-import ./storage/route { Slot, locate, resolve }
+import ./storage/route { Slot, locate, path_of, resolve }
 import ./storage/store { Draft, Store }
 
 // The failure of a call that needed a volume which was unplugged. The call may have taken effect.
@@ -24,10 +24,21 @@ pub type BatchSectors = mover.BatchSectors
 
 pub const default_batch_sectors = 128
 
+pub type MoveId = intent.MoveId
+pub type Phase = intent.Phase
+pub type Outcome = mover.Outcome
+
+// A move that a volume still has a record of. `from` is on the source, and `to` is on the target.
+pub data PendingMove { id: MoveId, from: Text, to: Text, phase: Phase }
+
+// What `recover` did about a move.
+pub data Recovered { id: MoveId, from: Text, to: Text, outcome: Outcome }
+
 // Moves the folder at `from` on the source, so that it becomes `to` on the target. Nothing may be
 // at `to` yet, and the folder that will hold it has to exist.
 //
-// After a `Refusal`, the folder is still on the source.
+// After a `Refusal`, the folder is still on the source. After `Unplugged`, mount the volume again
+// and call `recover`.
 pub fn move_folder(
   edit source: Volume,
   from: Str,
@@ -54,6 +65,58 @@ pub fn move_folder(
     :retreated(some(reason)) => fail reason
     :retreated(none) | :mismatched => panic("only this call has seen the move")
   }
+}
+
+// Finishes or undoes each unfinished move between two volumes, in either direction. It leaves alone
+// any move to or from a third volume. If it's interrupted, call it again.
+pub fn recover(
+  edit one: Volume,
+  edit other: Volume,
+  batch_sectors: BatchSectors = default_batch_sectors,
+) -> List<Recovered> fails Unplugged | Refusal {
+  check_pair(one, other)
+
+  var report = List<Recovered>()
+  for terms in moves_between(one.store, other.store) {
+    outcome = if terms.source == one.store.id {
+      mover.settle(edit one.store, edit other.store, terms, batch_sectors)
+    } else {
+      mover.settle(edit other.store, edit one.store, terms, batch_sectors)
+    }
+
+    report.push(Recovered {
+      id: terms.id,
+      from: path_of(terms.from),
+      to: path_of(terms.to),
+      outcome,
+    })
+  }
+
+  report
+}
+
+// Returns the moves that are waiting for this volume to meet another.
+pub fn Volume.pending_moves(self) -> List<PendingMove> fails Unplugged {
+  @store.check_mounted()
+  @store.intents.map((id, pending) => PendingMove {
+    id,
+    from: path_of(pending.terms.from),
+    to: path_of(pending.terms.to),
+    phase: pending.phase,
+  })
+}
+
+// Moves that have been decided come first, since they free space that the others may need.
+fn moves_between(one: Store, other: Store) -> List<Terms> {
+  pair = [one.id, other.id]
+  var moves = Map<MoveId, Terms>()
+  for pending in one.intents.values() + other.intents.values() {
+    terms = pending.terms
+    if pair.has(terms.source) and pair.has(terms.target) { moves[terms.id] = terms }
+  }
+
+  moves.values()
+    .sorted_by(terms => one.phase_of(terms.id) == :offered or other.phase_of(terms.id) == :offered)
 }
 
 fn check_pair(one: Volume, other: Volume) {

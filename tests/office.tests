@@ -1,7 +1,7 @@
 // What the tests of moves share: two volumes, and a way to compare folders.
 
 import random
-import safemove { Volume, move_folder }
+import safemove { Outcome, Phase, Refusal, Unplugged, Volume, move_folder, recover }
 
 pub const capacity = 32_768
 pub const batch_sectors = 4
@@ -39,6 +39,56 @@ fn with_gap(folder: Str, gap: Size) -> Volume {
 
 pub fn Office.move(edit self) {
   move_folder(edit @desk, "/scans/jan", edit @usb, "/archive/2027", batch_sectors)
+}
+
+pub fn Office.recover(edit self) -> List<Outcome> {
+  recover(edit @desk, edit @usb, batch_sectors).map(move => move.outcome)
+}
+
+pub type Pulled = desk | usb
+
+// Runs some work with one volume set to be unplugged, and then mounts each from its disk. Returns
+// whether the work was cut short.
+pub fn Office.interrupt(
+  edit self,
+  pulled: Pulled,
+  operations: Size,
+  seed: Int,
+  work: fn(edit Office) fails Unplugged | Refusal,
+) -> Bool {
+  match pulled {
+    :desk => @desk.unplug_after(operations, seed)
+    :usb => @usb.unplug_after(operations, seed)
+  }
+
+  var is_cut_short = false
+  work(edit self) catch Unplugged(_) { is_cut_short = true }
+  @desk.mount()
+  @usb.mount()
+  is_cut_short
+}
+
+// Returns the office as it's left by each moment at which a volume can be pulled out of its move.
+pub fn Office.interruptions(self, pulled: Pulled, seed: Int) -> List<Office> {
+  var found = List<Office>()
+  loop {
+    var attempt = copy self
+    if not attempt.interrupt(pulled, found.size, seed, (edit office) => office.move()) {
+      return found
+    }
+
+    found.push(attempt)
+  }
+}
+
+pub fn Office.phases(self) -> (Phase?, Phase?) {
+  (@desk.pending_moves().first()?.phase, @usb.pending_moves().first()?.phase)
+}
+
+// Returns the office at the last moment when its move had these phases.
+pub fn Office.stopped_at(self, desk: Phase?, usb: Phase?) -> Office {
+  moments = @interruptions(:desk, 0) + @interruptions(:usb, 0)
+  moments.last_where(office => office.phases() == (desk, usb)) else panic("a move has these phases")
 }
 
 // What a user can see at one path. A file's `first_name` is the first path that shares its
