@@ -47,8 +47,8 @@ pub fn move_folder(
   batch_sectors: BatchSectors = default_batch_sectors,
 ) fails Unplugged | Refusal uses Random {
   check_pair(source, target)
-  origin = source.slot_to_change(from)
-  folder = origin.route() else fail Refusal.missing(from)
+  origin = source.slot_to_vacate(from)
+  folder = origin.route() else panic("the slot has a node")
   if source.kind_of(folder.node()) != :folder { fail Refusal.not_a_folder(from) }
 
   terms = Terms {

@@ -75,11 +75,10 @@ pub fn Volume.read_file(edit self, path: Str) -> List<u8> fails Unplugged | Refu
 // Creates a file, or replaces the contents of one for all of its hard links. The old contents keep
 // their space until the new ones are safe. A symbolic link has to lead to a file that exists.
 pub fn Volume.write_file(edit self, path: Str, contents: [u8]) fails Unplugged | Refusal {
-  slot = @slot_to_change(path)
   var draft = Draft.new(), file = @store.tree.next_id
-  if slot.node is none {
+  if @slot(path).node is none {
     draft.add(:new_file(file))
-    draft.add(slot.link_to(file))
+    draft.add(@free_slot(path).link_to(file))
   } else {
     file = @file_to_change(path)
     draft.add(:truncate(file))
@@ -111,9 +110,7 @@ pub fn Volume.symlink(edit self, target: Str, path: Str) fails Unplugged | Refus
 
 // Removes a file's name, a symbolic link, or a folder with all that it holds.
 pub fn Volume.remove_all(edit self, path: Str) fails Unplugged | Refusal {
-  slot = @slot_to_change(path)
-  if slot.node is none { fail Refusal.missing(path) }
-  @store.commit(Draft.new([slot.unlink()]))
+  @store.commit(Draft.new([@slot_to_vacate(path).unlink()]))
 }
 
 fn Volume.kind_of(self, id: Size) -> Kind {
@@ -125,19 +122,28 @@ fn Volume.kind_of(self, id: Size) -> Kind {
   }
 }
 
-fn Volume.slot_to_change(self, path: Str) -> Slot {
+fn Volume.slot(self, path: Str) -> Slot {
   @store.check_mounted()
   locate(@store.tree, path)
 }
 
 fn Volume.free_slot(self, path: Str) -> Slot {
-  slot = @slot_to_change(path)
+  slot = @slot(path)
   if slot.node is not none { fail Refusal.exists(path) }
+  @store.check_not_held(slot.names())
+  slot
+}
+
+fn Volume.slot_to_vacate(self, path: Str) -> Slot {
+  slot = @slot(path)
+  if slot.node is none { fail Refusal.missing(path) }
+  @store.check_not_held(slot.names())
   slot
 }
 
 fn Volume.file_to_change(self, path: Str) -> Size {
-  file = resolve(@store.tree, path).node()
-  if @store.tree.node(file).body is not :file(_) { fail Refusal.not_a_file(path) }
-  file
+  file = resolve(@store.tree, path)
+  if @kind_of(file.node()) is not :file(_) { fail Refusal.not_a_file(path) }
+  @store.check_not_held(file.names)
+  file.node()
 }

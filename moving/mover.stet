@@ -100,6 +100,7 @@ fn manifest_for(source: Store, target: Store, terms: Terms) -> Manifest? {
 // since the offer was made.
 fn accept(edit target: Store, terms: Terms, manifest: Manifest) {
   if slot_at(target.tree, terms.to).node is not none { fail Refusal.exists(path_of(terms.to)) }
+  target.check_not_held(terms.to)
   if manifest.sectors() > target.free_sectors() { fail Refusal.disk_full }
 
   draft = Draft.new([

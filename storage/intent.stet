@@ -35,6 +35,21 @@ pub data Intent { terms: Terms, phase: Phase, progress: Progress = Progress {} }
 // The folder's name in the hidden root of either volume.
 pub fn Terms.hidden_name(self) -> Text { "{@id}" }
 
+// Whether the move needs what's at this path left alone. The source holds the folder while it's
+// being copied, and the target holds the place where it will appear.
+pub fn Intent.holds(self, names: [Text]) -> Bool {
+  match @phase {
+    :offered => overlap(names, @terms.from)
+    :copying | :complete => overlap(names, @terms.to)
+    :withdrawn | :handed_over | :published => false
+  }
+}
+
+// Whether two paths are the same, or one is inside the other.
+fn overlap(one: [Text], other: [Text]) -> Bool {
+  one.first_items(other.size) == other.first_items(one.size)
+}
+
 // An upper bound on the bytes that this takes in a snapshot. It includes the name that the move has
 // yet to give the folder, so that a full catalog can't stop a move that has been copied.
 pub fn Intent.weight(self) -> Size {

@@ -9,6 +9,7 @@ import ./disk { Disk, Traffic, Unplugged, sector_size, sectors_for }
 import ./intent { Intent, MoveId, Phase }
 import ./journal { Journal }
 import ./refusal { Refusal }
+import ./route { path_of }
 import ./space { FreeSpace }
 import ./tree { Contents, Edit, NodeId, Tree }
 
@@ -84,6 +85,10 @@ pub fn Store.unplug_after(edit self, operations: Size, seed: Int) {
 // What's in memory can be ahead of a disk that was unplugged, so call this before relying on it.
 pub fn Store.check_mounted(self) {
   if not @disk.is_plugged_in { fail Unplugged {} }
+}
+
+pub fn Store.check_not_held(self, names: [Text]) {
+  if @intents.any((_, intent) => intent.holds(names)) { fail Refusal.held(path_of(names)) }
 }
 
 pub fn Store.traffic(self) -> Traffic { @disk.traffic }

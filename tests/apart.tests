@@ -1,0 +1,86 @@
+// What people do with each volume between an interruption and the recovery.
+
+import safemove { Phase, Volume, move_folder, recover }
+import ./office { Office, capacity, look_at, scan }
+
+test "a folder can be read but not changed while it's being copied" {
+  var desk = Office.new().stopped_at(:offered, :copying).desk, spare = Volume.format(capacity)
+  desk.symlink("/scans/jan", "/alias")
+  expect desk.read_file("/alias/lease") == scan(1, 5000)
+  expect desk.write_file("/alias/lease", "") fails :held("/scans/jan/lease")
+  expect desk.write_file("/scans/jan/signed/new", "") fails :held(_)
+  expect desk.make_folder("/scans/jan/new") fails :held(_)
+  expect desk.symlink("lease", "/scans/jan/new") fails :held(_)
+  expect desk.hard_link("/other", "/scans/jan/new") fails :held(_)
+  expect desk.hard_link("/scans/jan/lease", "/lease") fails :held(_)
+  for path in ["/scans", "/scans/jan", "/scans/jan/signed"] {
+    expect desk.remove_all(path) fails :held(_)
+    expect move_folder(edit desk, path, edit spare, "/again") fails :held(_)
+  }
+
+  desk.write_file("/scans/january", "a name that only starts the same")
+  desk.remove_all("/alias")
+}
+
+test "the target keeps the folder's place" {
+  var usb = Office.new().stopped_at(:offered, each(Phase.copying, :complete)).usb
+  var spare = Volume.format(capacity)
+  expect usb.list("/archive").is_empty()
+  expect usb.make_folder("/archive/2027") fails :held("/archive/2027")
+  expect usb.remove_all("/archive") fails :held("/archive")
+  expect move_folder(edit usb, "/archive", edit spare, "/archive") fails :held("/archive")
+  expect usb.make_folder("/archive") fails :exists("/archive")
+  usb.make_folder("/archive/2026")
+}
+
+test "a move retreats if its place was taken before the target heard of it" {
+  var office = Office.new().stopped_at(:offered, none)
+  original = look_at(edit office.desk, "/scans/jan")
+  office.usb.write_file("/archive/2027", "mine")
+
+  expect office.recover() == [:retreated(:exists("/archive/2027"))]
+  expect look_at(edit office.desk, "/scans/jan") == original
+  expect office.usb.read_file("/archive/2027") == "mine".bytes
+  office.desk.write_file("/scans/jan/new", "the folder can be changed again")
+}
+
+test "a move retreats if another has come to hold its place" {
+  first = Office.new().stopped_at(:offered, none)
+  var second = Office { ..Office.new(), usb: first.usb }.stopped_at(:handed_over, :complete)
+  var first_desk = copy first.desk
+
+  expect recover(edit first_desk, edit second.usb)[0].outcome == :retreated(:held("/archive/2027"))
+  expect second.recover() == [:moved]
+}
+
+test "a move retreats if the target has filled up, and gives its space back" {
+  var office = Office.new().stopped_at(:offered, :copying)
+  original = look_at(edit office.desk, "/scans/jan")
+  filler = office.usb.free_bytes()
+  office.usb.write_file("/filler", scan(0, filler))
+
+  expect office.recover() == [:retreated(:disk_full)]
+  expect look_at(edit office.desk, "/scans/jan") == original
+  expect office.usb.free_bytes() == capacity - 512 - filler
+}
+
+test "a folder that has appeared can be changed, or moved back, before the recovery" {
+  var office = Office.new().stopped_at(:handed_over, :published)
+  office.usb.write_file("/archive/2027/lease", "amended")
+  move_folder(edit office.usb, "/archive/2027", edit office.desk, "/scans/jan")
+
+  expect office.recover() == [:moved]
+  expect office.desk.read_file("/scans/jan/signed/lease") == "amended".bytes
+  expect office.usb.list("/archive").is_empty()
+}
+
+test "a full catalog can't stop a move that has been copied" {
+  var office = Office.new().stopped_at(each(Phase.offered, :handed_over), :complete)
+  for count in 0..200 {
+    office.desk.hard_link("/other", "/{count}") catch :catalog_full {}
+    office.usb.hard_link("/other", "/{count}") catch :catalog_full {}
+  }
+
+  expect office.desk.list("/").size < 200 and office.usb.list("/").size < 200
+  expect office.recover() == [:moved]
+}
