@@ -5,6 +5,7 @@ pub module
 part volume
 
 import uuid
+import ./moving/links
 import ./moving/mover
 import ./storage/disk
 import ./storage/intent { Intent, Terms }
@@ -23,6 +24,10 @@ pub type Refusal = refusal.Refusal
 pub type BatchSectors = mover.BatchSectors
 
 pub const default_batch_sectors = 128
+
+// What to do if a file has hard links both inside and outside the folder, since two volumes can't
+// share contents. With `split`, the names outside keep the file and those inside get a copy.
+pub type OutsideLinks = refuse | split
 
 pub type MoveId = intent.MoveId
 pub type Phase = intent.Phase
@@ -45,11 +50,17 @@ pub fn move_folder(
   edit target: Volume,
   to: Str,
   batch_sectors: BatchSectors = default_batch_sectors,
+  outside_links: OutsideLinks = :refuse,
 ) fails Unplugged | Refusal uses Random {
   check_pair(source, target)
   origin = source.slot_to_vacate(from)
   folder = origin.route() else panic("the slot has a node")
   if source.kind_of(folder.node()) != :folder { fail Refusal.not_a_folder(from) }
+
+  to_split = links.linked_outside(source.store.tree, folder)
+  if outside_links == :refuse and to_split.first() is some((_, path)) {
+    fail Refusal.linked_outside(path)
+  }
 
   terms = Terms {
     id: uuid.v4(Random.bytes(16)),
@@ -59,7 +70,8 @@ pub fn move_folder(
     to: target.free_slot(to).names(),
   }
 
-  source.store.record(Intent { terms, phase: :offered })
+  linked_outside = Set.of(to_split.map(((file, _)) => file))
+  source.store.record(Intent { terms, phase: :offered, linked_outside })
   match mover.settle(edit source.store, edit target.store, terms, batch_sectors) {
     :moved => {}
     :retreated(some(reason)) => fail reason

@@ -144,6 +144,6 @@ fn Volume.slot_to_vacate(self, path: Str) -> Slot {
 fn Volume.file_to_change(self, path: Str) -> Size {
   file = resolve(@store.tree, path)
   if @kind_of(file.node()) is not :file(_) { fail Refusal.not_a_file(path) }
-  @store.check_not_held(file.names)
+  @store.check_file_not_held(file)
   file.node()
 }

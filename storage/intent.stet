@@ -4,6 +4,7 @@ import uuid { Uuid }
 import ./tree { NodeId, name_weight }
 
 const fixed_weight = 160
+const id_weight = 10
 
 pub type MoveId = Uuid
 
@@ -30,7 +31,13 @@ pub data Progress {
   copied: Size = 0,        // A position in the folder's manifest.
 }
 
-pub data Intent { terms: Terms, phase: Phase, progress: Progress = Progress {} }
+pub data Intent {
+  terms: Terms,
+  phase: Phase,
+  progress: Progress = Progress {},
+  // An offered folder's files that have hard links outside it. They're held under those names too.
+  linked_outside: Set<NodeId> = Set(),
+}
 
 // The folder's name in the hidden root of either volume.
 pub fn Terms.hidden_name(self) -> Text { "{@id}" }
@@ -59,5 +66,6 @@ pub fn Intent.weight(self) -> Size {
     :withdrawn | :handed_over | :published => 0
   }
 
-  fixed_weight + (@terms.from + @terms.to).sum(name => name_weight(name)) + name_to_come
+  paths = (@terms.from + @terms.to).sum(name => name_weight(name))
+  fixed_weight + paths + id_weight * @linked_outside.size + name_to_come
 }

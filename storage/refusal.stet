@@ -7,6 +7,7 @@ pub type Refusal =
   | not_a_file(Text)
   | link_loop(Text)
   | held(Text)
+  | linked_outside(Text)
   | disk_full
   | catalog_full
   | same_volume
@@ -21,6 +22,7 @@ pub Refusal is Shown {
       :not_a_file(path) => "{path} isn't a file"
       :link_loop(path) => "{path} leads through too many symbolic links"
       :held(path) => "{path} is held by a move that hasn't finished"
+      :linked_outside(path) => "{path} has a hard link outside the folder, which a move would split"
       :disk_full => "the volume has no room for more contents (its capacity is used up)"
       :catalog_full => "the volume has no room for more names (its catalog_capacity is used up)"
       :same_volume => "the two volumes are copies of one volume"

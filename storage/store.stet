@@ -9,7 +9,7 @@ import ./disk { Disk, Traffic, Unplugged, sector_size, sectors_for }
 import ./intent { Intent, MoveId, Phase }
 import ./journal { Journal }
 import ./refusal { Refusal }
-import ./route { path_of }
+import ./route { Route, path_of }
 import ./space { FreeSpace }
 import ./tree { Contents, Edit, NodeId, Tree }
 
@@ -89,6 +89,13 @@ pub fn Store.check_mounted(self) {
 
 pub fn Store.check_not_held(self, names: [Text]) {
   if @intents.any((_, intent) => intent.holds(names)) { fail Refusal.held(path_of(names)) }
+}
+
+pub fn Store.check_file_not_held(self, file: Route) {
+  @check_not_held(file.names)
+  if @intents.any((_, intent) => intent.linked_outside.has(file.node())) {
+    fail Refusal.held(path_of(file.names))
+  }
 }
 
 pub fn Store.traffic(self) -> Traffic { @disk.traffic }
