@@ -7,6 +7,7 @@
 import ../storage/disk { sector_size, sectors_for }
 import ../storage/route { Route, each_under }
 import ../storage/tree { Contents, Edit, NodeId, Tree }
+import ./links { retarget }
 
 // Bytes to read from the source, starting at a sector, and append to a file on the target.
 pub data Run { file: NodeId, sector: Size, size: Size }
@@ -26,7 +27,7 @@ pub type Manifest {
   pub readonly end_node: NodeId,    // The copies of what it holds have the ids between the two.
 }
 
-pub fn Manifest.of(tree: Tree, folder: Route, first_node: NodeId) -> Manifest {
+pub fn Manifest.of(tree: Tree, folder: Route, to: [Text], first_node: NodeId) -> Manifest {
   var manifest = Manifest { first_node, end_node: first_node + 1 }
   var copies = Map.of_pairs([(folder.node(), first_node)])
   each_under(tree, folder, found => {
@@ -44,7 +45,10 @@ pub fn Manifest.of(tree: Tree, folder: Route, first_node: NodeId) -> Manifest {
     if node.links > 1 or node.body is :folder(_) { copies[found.node()] = id }
     match node.body {
       :folder(_) => manifest.add(1, :new_node(:new_folder(id), link))
-      :symlink(target) => manifest.add(1, :new_node(:new_symlink(id, target), link))
+      :symlink(target) => {
+        moved_target = retarget(tree, found, target, folder, to)
+        manifest.add(1, :new_node(:new_symlink(id, moved_target), link))
+      }
       :file(contents) => {
         manifest.add(1, :new_node(:new_file(id), link))
         manifest.add_contents(id, contents)

@@ -11,7 +11,7 @@ fn sample() -> Manifest {
   tree.apply(:new_file(11), edit space)
   tree.apply(:append(11, Contents { size: 1100, extents }), edit space)
   for name in ["b", "a"] { tree.apply(:link(10, name, 11), edit space) }
-  Manifest.of(tree, resolve(tree, "/scans"), 50)
+  Manifest.of(tree, resolve(tree, "/scans"), ["archive"], 50)
 }
 
 test "a file with two names is copied once" {

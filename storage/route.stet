@@ -16,6 +16,9 @@ pub fn Route.at(start: NodeId) -> Route { Route { names: [], nodes: [start] } }
 
 pub fn Route.node(self) -> NodeId { @nodes[@names.size] }
 
+// Whether this route ends at a folder, or anywhere under it.
+pub fn Route.passes(self, folder: Route) -> Bool { @nodes.get(folder.names.size) == folder.node() }
+
 pub fn Slot.names(self) -> List<Text> { @folder.names + [@name] }
 
 // Returns the route to the node that's in the slot.

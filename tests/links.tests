@@ -1,4 +1,4 @@
-import safemove { move_folder }
+import safemove { Volume, move_folder }
 import ./office { Office, scan }
 
 fn with_outside_link() -> Office {
@@ -33,4 +33,62 @@ test "a file that's being copied can't be changed through a name outside the fol
   expect office.recover() == [:moved]
   office.desk.write_file("/lease", "amended")
   expect office.usb.read_file("/jan/lease") == scan(1, 5000)
+}
+
+// Moves /scans/jan to /archive/2027, with a symbolic link in its subfolder.
+fn target_after_move(target: Str) -> Text {
+  var office = Office.new()
+  office.desk.symlink("scans/jan/signed", "/current")
+  office.desk.symlink(target, "/scans/jan/signed/link")
+  office.move()
+  entries = office.usb.list("/archive/2027/signed")
+  :symlink(moved) = entries[1].kind else panic("the link comes between lease and order")
+  moved
+}
+
+test target_after_move {
+  "order"                  => "order"
+  "../lease"               => "../lease"
+  "/scans/jan"             => "/archive/2027"
+  "/scans/jan/latest"      => "/archive/2027/latest"
+  "/scans/jan/not yet"     => "/archive/2027/not yet"
+  "../../jan/lease"        => "/archive/2027/lease"
+  "/current/order"         => "/archive/2027/signed/order"
+  "/scans/jan/signed/link" => "/archive/2027/signed/link"
+  "/scans/january"         => "/scans/january"
+  "/scans/jan/../../other" => "/scans/jan/../../other"
+  "../../../other"         => "../../../other"
+}
+
+// Every path of up to four of these words, both relative and absolute.
+fn all_targets() -> List<Text> {
+  var paths: List<Text> = ["", "/"], longest = copy paths
+  for _ in 0..4 {
+    longest = longest.flat_map(path => ["..", "a", "b", "in", "out"].map(word => "{path}{word}/"))
+    paths.extend(longest)
+  }
+
+  paths.map(path => "{path}page")
+}
+
+test "every symbolic link that led to a file in the folder still does" {
+  var desk = Volume.format(2048, 400_000), usb = Volume.format(2048, 400_000)
+  for folder in ["/a", "/a/b"] {
+    desk.make_folder(folder)
+    desk.write_file("{folder}/page", folder)
+  }
+
+  desk.symlink("a/b", "/in")
+  desk.symlink("/a", "/a/b/in")
+  desk.symlink("..", "/a/out")
+  var working = Map<Int, List<u8>>()
+  for index, target in all_targets() {
+    desk.symlink(target, "/a/{index}")
+    working[index] = desk.read_file("/a/{index}") catch :missing(_) { continue }
+  }
+
+  usb.make_folder("/x")
+  move_folder(edit desk, "/a", edit usb, "/x/y")
+  expect working.size > 50
+  for index, contents in working { expect usb.read_file("/x/y/{index}") == contents }
 }
