@@ -118,6 +118,23 @@ pub fn Volume.pending_moves(self) -> List<PendingMove> fails Unplugged {
   })
 }
 
+// Calls off a move that hasn't been handed over. The source can do this alone, and the folder can
+// be changed again at once. The target's copy is discarded at the next recovery.
+pub fn Volume.cancel_move(edit self, id: MoveId) fails Unplugged | Refusal {
+  claim before mover.withdraw { (old @store).phase_of(id) == :offered }
+  claim if (old @store).phase_of(id) is not some(:offered | :withdrawn) {
+    fails and identical(self, old self)
+  }
+
+  @store.check_mounted()
+  pending = @store.intents.get(id) else fail Refusal.cannot_cancel
+  match pending.phase {
+    :offered => mover.withdraw(edit @store, pending.terms)
+    :withdrawn => {}
+    :handed_over | :copying | :complete | :published => fail Refusal.cannot_cancel
+  }
+}
+
 // Moves that have been decided come first, since they free space that the others may need.
 fn moves_between(one: Store, other: Store) -> List<Terms> {
   pair = [one.id, other.id]

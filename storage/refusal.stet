@@ -11,6 +11,7 @@ pub type Refusal =
   | disk_full
   | catalog_full
   | same_volume
+  | cannot_cancel
 
 pub Refusal is Shown {
   fn text(self) -> Text {
@@ -26,6 +27,7 @@ pub Refusal is Shown {
       :disk_full => "the volume has no room for more contents (its capacity is used up)"
       :catalog_full => "the volume has no room for more names (its catalog_capacity is used up)"
       :same_volume => "the two volumes are copies of one volume"
+      :cannot_cancel => "a move can only be canceled on its source, before it's handed over"
     }
   }
 }

@@ -84,3 +84,36 @@ test "a full catalog can't stop a move that has been copied" {
   expect office.desk.list("/").size < 200 and office.usb.list("/").size < 200
   expect office.recover() == [:moved]
 }
+
+test "the source can cancel a move alone, and the target's copy goes when they meet" {
+  var office = Office.new().stopped_at(:offered, each(none, some(Phase.copying), some(:complete)))
+  id = office.desk.pending_moves()[0].id
+  for _ in 0..2 { office.desk.cancel_move(id) }
+  office.desk.write_file("/scans/jan/lease", "amended")
+
+  expect office.recover() == [:retreated(none)]
+  expect office.desk.read_file("/scans/jan/signed/lease") == "amended".bytes
+  expect office.usb.list("/archive").is_empty() and office.usb.free_bytes() == capacity - 512
+}
+
+test "neither volume can cancel a move that has been handed over" {
+  var office = Office.new().stopped_at(:handed_over, :complete)
+  id = office.desk.pending_moves()[0].id
+  expect office.desk.cancel_move(id) fails :cannot_cancel
+  expect office.usb.cancel_move(id) fails :cannot_cancel
+  expect office.recover() == [:moved]
+}
+
+test "a canceled move's copy is discarded in time to make room for an earlier move" {
+  var office = Office.new()
+  office.desk.make_folder("/big")
+  office.desk.write_file("/big/page", scan(3, 10 * 512))
+  expect office.interrupt(:usb, 0, 0, (edit both) => {
+    move_folder(edit both.desk, "/big", edit both.usb, "/big")
+  })
+
+  expect office.interrupt(:usb, 20, 0, (edit both) => both.move())
+  office.desk.cancel_move(office.usb.pending_moves()[0].id)
+  office.usb.write_file("/filler", scan(0, office.usb.free_bytes() - 9 * 512))
+  expect office.recover() == [:retreated(none), :moved]
+}

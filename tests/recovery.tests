@@ -134,3 +134,19 @@ test "an out-of-date copy of a volume is no reason to delete anything" {
   expect mixed.recover() == [:mismatched]
   expect (mixed.desk.traffic(), mixed.usb.traffic()) == before
 }
+
+test "a retreat can be interrupted anywhere" {
+  var canceled = Office.new().stopped_at(:offered, :complete)
+  canceled.desk.cancel_move(canceled.desk.pending_moves()[0].id)
+  original = original_folder()
+  pulled = each(Pulled.all)
+  for attempt in 0..5 * seeds {
+    var office = copy canceled
+    _ = office.interrupt(pulled, attempt / seeds, attempt % seeds, (edit both) => {
+      _ = both.recover()
+    })
+
+    _ = office.recover()
+    expect_settled(edit office, original, false)
+  }
+}
