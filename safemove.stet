@@ -10,7 +10,7 @@ import ./moving/mover
 import ./storage/disk
 import ./storage/intent { Intent, Terms }
 import ./storage/refusal
-import ./storage/route { Slot, locate, path_of, resolve }
+import ./storage/route { Slot, hidden_prefix, locate, path_of, resolve, resolve_to_read }
 import ./storage/store { Draft, Store }
 
 // The failure of a call that needed a volume which was unplugged. The call may have taken effect.
@@ -34,7 +34,15 @@ pub type Phase = intent.Phase
 pub type Outcome = mover.Outcome
 
 // A move that a volume still has a record of. `from` is on the source, and `to` is on the target.
-pub data PendingMove { id: MoveId, from: Text, to: Text, phase: Phase }
+pub data PendingMove {
+  id: MoveId,
+  from: Text,
+  to: Text,
+  phase: Phase,
+  // Where `list` and `read_file` can find what this volume keeps hidden, in case the other volume
+  // never comes back. While the phase is `copying`, files may be missing or cut short.
+  hidden_path: Text?,
+}
 
 // What `recover` did about a move.
 pub data Recovered { id: MoveId, from: Text, to: Text, outcome: Outcome }
@@ -115,6 +123,10 @@ pub fn Volume.pending_moves(self) -> List<PendingMove> fails Unplugged {
     from: path_of(pending.terms.from),
     to: path_of(pending.terms.to),
     phase: pending.phase,
+    hidden_path: match pending.phase {
+      :handed_over | :copying | :complete => "{hidden_prefix}{pending.terms.hidden_name()}"
+      :offered | :withdrawn | :published => none
+    },
   })
 }
 

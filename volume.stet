@@ -58,16 +58,16 @@ pub fn Volume.free_bytes(self) -> Size fails Unplugged {
 // Returns what a folder holds, in order of name.
 pub fn Volume.list(self, path: Str) -> List<Entry> fails Unplugged | Refusal {
   @store.check_mounted()
-  :folder(entries) =
-    @store.tree.node(resolve(@store.tree, path).node()).body else fail Refusal.not_a_folder(path)
+  :folder(entries) = @store.tree.node(resolve_to_read(@store.tree, path).node()).body
+    else fail Refusal.not_a_folder(path)
 
   entries.map((name, id) => Entry { name, kind: @kind_of(id) }).sorted_by(entry => entry.name[..])
 }
 
 pub fn Volume.read_file(edit self, path: Str) -> List<u8> fails Unplugged | Refusal {
   @store.check_mounted()
-  :file(contents) =
-    @store.tree.node(resolve(@store.tree, path).node()).body else fail Refusal.not_a_file(path)
+  :file(contents) = @store.tree.node(resolve_to_read(@store.tree, path).node()).body
+    else fail Refusal.not_a_file(path)
 
   @store.read(contents)
 }

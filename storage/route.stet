@@ -1,10 +1,13 @@
 // Works out where a path leads, following "..", "." and symbolic links as Unix does.
 
 import ./refusal { Refusal }
-import ./tree { Edit, NodeId, Tree, root }
+import ./tree { Edit, NodeId, Tree, hidden_root, root }
 
 // As on Linux, a path that follows more symbolic links than this is taken to be a loop.
 const max_links_followed = 40
+
+// A path that starts with this, and not with a slash, is under the hidden root.
+pub const hidden_prefix = "hidden:"
 
 // The direct way to a node. `nodes` has the root, and then the node that each name leads to.
 pub data Route { names: List<Text>, nodes: List<NodeId> } where nodes.size == names.size + 1
@@ -37,6 +40,14 @@ pub fn resolve(tree: Tree, path: Str) -> Route {
   if not path.starts_with("/") { fail Refusal.bad_path(path) }
   var route = Route.at(root)
   route.follow(tree, path)
+  route
+}
+
+// Like `resolve`, but the path may also lead into a hidden folder.
+pub fn resolve_to_read(tree: Tree, path: Str) -> Route {
+  hidden_path = path.strip_prefix(hidden_prefix) else return resolve(tree, path)
+  var route = Route.at(hidden_root)
+  route.follow(tree, hidden_path)
   route
 }
 

@@ -117,3 +117,18 @@ test "a canceled move's copy is discarded in time to make room for an earlier mo
   office.usb.write_file("/filler", scan(0, office.usb.free_bytes() - 9 * 512))
   expect office.recover() == [:retreated(none), :moved]
 }
+
+test "while the folder is visible on neither volume, each can read all of it alone" {
+  var start = Office.new()
+  office = start.stopped_at(:handed_over, :complete)
+  var volume = each(office.desk, office.usb)
+  hidden = try volume.pending_moves()[0].hidden_path
+
+  expect look_at(edit volume, hidden) == look_at(edit start.desk, "/scans/jan")
+  expect volume.remove_all("{hidden}/lease") fails :bad_path(_)
+  expect volume.write_file("{hidden}/lease", "") fails :bad_path(_)
+  expect volume.hard_link("{hidden}/lease", "/lease") fails :bad_path(_)
+
+  volume.symlink("{hidden}/lease", "/way in")
+  expect volume.write_file("/way in", "") fails :missing(_)
+}
