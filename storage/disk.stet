@@ -54,11 +54,11 @@ pub fn Disk.read(edit self, sector: Size, size: Size) -> List<u8> {
 
 // Writes whole sectors, and fills the rest of the last one with zeros.
 pub fn Disk.write(edit self, sector: Size, contents: [u8]) {
-  disk_offset = sector * sector_size
-  size = sectors_for(contents.size) * sector_size
-  if disk_offset + size > @medium.size { panic("a write goes past the end of the disk") }
+  require (sector + sectors_for(contents.size)) * sector_size <= @medium.size
 
   @start_operation()
+  disk_offset = sector * sector_size
+  size = sectors_for(contents.size) * sector_size
   @traffic.bytes_written += size
   @cached_writes.push(CachedWrite { disk_offset, cache_offset: @cache.size, size })
   @cache.extend(contents)

@@ -4,6 +4,8 @@ import ./tree { root }
 fn small_store() -> Store { Store.format(uuid.max_value, 4096, 1024) }
 
 fn Store.add_file(edit self, name: Str, contents: [u8]) {
+  require @tree.child(root, name) is none
+
   var draft = Draft.new()
   file = @tree.next_id
   draft.add(:new_file(file))
@@ -12,7 +14,11 @@ fn Store.add_file(edit self, name: Str, contents: [u8]) {
   @commit(draft)
 }
 
-fn Store.remove_file(edit self, name: Str) { @commit(Draft { edits: [:unlink(root, name)] }) }
+fn Store.remove_file(edit self, name: Str) {
+  require @tree.child(root, name) is not none
+
+  @commit(Draft.new([:unlink(root, name)]))
+}
 
 fn Store.file_named(edit self, name: Str) -> List<u8>? {
   :file(contents) = @tree.node(try @tree.child(root, name)).body else return none
