@@ -101,3 +101,15 @@ test "a folder can be moved off a volume that's completely full" {
   move_folder(edit desk, "/a", edit usb, "/a")
   expect look_at(edit usb, "/a") == original and desk.free_bytes() == 2048
 }
+
+test "a very deep folder with odd names can be moved, even in one batch" {
+  var desk = Volume.format(512, 100_000), usb = Volume.format(512, 100_000), path = ""
+  for depth in 0..500 {
+    path.add("/{["März 2027", "hidden:", "...", " "][depth % 4]}")
+    desk.make_folder(path)
+  }
+
+  desk.write_file("{path}/page", "at the bottom")
+  move_folder(edit desk, "/März 2027", edit usb, "/März 2027", each(1, 1 << 56))
+  expect usb.read_file("{path}/page") == "at the bottom".bytes and desk.list("/").is_empty()
+}
