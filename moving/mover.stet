@@ -15,6 +15,17 @@ pub type Outcome =
   | retreated(Refusal?)  // It's on the source. This has the reason if the target has just refused.
   | mismatched           // The volumes' records contradict each other, so nothing was touched.
 
+pub Outcome is Shown {
+  fn text(self) -> Text {
+    match self {
+      :moved => "moved"
+      :retreated(none) => "retreated"
+      :retreated(some(reason)) => "retreated, because {reason}"
+      :mismatched => "left alone, because the volumes' records contradict each other"
+    }
+  }
+}
+
 // Takes a move from wherever it stands to its end.
 pub fn settle(
   edit source: Store,

@@ -38,7 +38,9 @@ test "a move retreats if its place was taken before the target heard of it" {
   original = look_at(edit office.desk, "/scans/jan")
   office.usb.write_file("/archive/2027", "mine")
 
-  expect office.recover() == [:retreated(:exists("/archive/2027"))]
+  outcomes = office.recover()
+  expect outcomes == [:retreated(:exists("/archive/2027"))]
+  expect "{outcomes[0]}" == "retreated, because /archive/2027 already exists"
   expect look_at(edit office.desk, "/scans/jan") == original
   expect office.usb.read_file("/archive/2027") == "mine".bytes
   office.desk.write_file("/scans/jan/new", "the folder can be changed again")
