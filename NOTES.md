@@ -7,6 +7,8 @@
 - **How small is "one small batch"?** It's 128 sectors, or 64 KiB, unless the caller says otherwise.
 - **When should recovery retreat?** SPEC.md asks for resuming too, so a move finishes if it can. It
   retreats only if it was canceled, or the target can no longer take the folder.
+- **What if the other volume is gone for good?** Rule 3 forbids guessing, so the hidden data keeps its
+  space and can be read, but nothing deletes it. A source that hasn't handed over can cancel.
 
 ## Rules that must always hold
 1. Unplugging either volume, at any moment, never loses a file.
@@ -17,3 +19,22 @@
    within the folder still lead to the same files.
 5. Resuming a move copies at most one small batch again.
 6. Once a move has finished or retreated, it takes up no space but the folder's own.
+
+## Other rules that a user would notice
+- Between the decisive write and the target's next one, the folder is visible on neither volume.
+- If the source is unplugged before its intent is saved, the move never began, and recovery reports
+  nothing. Call `move_folder` again.
+- `move_folder` doesn't resume a move, and refuses a folder that's already moving. Call `recover`.
+- A move never replaces or merges with what's at its destination, and the root can't be moved.
+- While a folder is being copied, the folders above it can't be removed or moved. The same goes for
+  those above its destination, once the target has recorded the move.
+- A symbolic link that leads out of the folder, or into it from outside, is left as it is, so it may
+  dangle after the move.
+- A symbolic link that has to be rewritten becomes an absolute one.
+- The target doesn't set room aside. If it's filled while a move is interrupted, the move retreats.
+- A folder can be moved off a volume that's full, and a full catalog can't stop a move whose copy is
+  complete.
+- Copying a `Volume` value is like taking an image of its disk, and the copy has the same identity.
+  If an out-of-date copy's records contradict the other volume's, recovery reports `mismatched` and
+  changes nothing.
+- A path follows at most 40 symbolic links, as on Linux. Names are compared byte for byte.
