@@ -28,6 +28,8 @@
 - A move never replaces or merges with what's at its destination, and the root can't be moved.
 - While a folder is being copied, the folders above it can't be removed or moved. The same goes for
   those above its destination, once the target has recorded the move.
+- A file that a move splits can't be rewritten or linked to through its outside names, until the
+  source has deleted its original or the move is canceled. Those names can still be removed.
 - A symbolic link that leads out of the folder, or into it from outside, is left as it is, so it may
   dangle after the move.
 - A symbolic link that has to be rewritten becomes an absolute one.

@@ -155,7 +155,10 @@ fn hand_over(edit source: Store, terms: Terms) {
   slot = held_slot(source, terms.from)
   folder = slot.node else panic("an offered folder can't be removed")
   hide = Draft.new([:link(hidden_root, terms.hidden_name(), folder), slot.unlink()])
-  source.record(Intent { terms, phase: :handed_over }, hide)
+  offer = source.intents.get(terms.id) else panic("the folder is offered")
+
+  // A split file stays held, or a write to its outside name would change the hidden original.
+  source.record(Intent { terms, phase: :handed_over, linked_outside: offer.linked_outside }, hide)
 }
 
 fn publish(edit target: Store, terms: Terms) {

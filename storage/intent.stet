@@ -35,7 +35,8 @@ pub data Intent {
   terms: Terms,
   phase: Phase,
   progress: Progress = Progress {},
-  // An offered folder's files that have hard links outside it. They're held under those names too.
+  // The original's files that have hard links outside it. They're held under those names too, until
+  // the original is deleted or the move is withdrawn.
   linked_outside: Set<NodeId> = Set(),
 }
 

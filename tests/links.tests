@@ -1,5 +1,5 @@
-import safemove { Volume, move_folder }
-import ./office { Office, scan }
+import safemove { Phase, Volume, move_folder }
+import ./office { Office, Pulled, look_at, scan }
 
 fn with_outside_link() -> Office {
   var office = Office.new()
@@ -33,6 +33,59 @@ test "a file that's being copied can't be changed through a name outside the fol
   expect office.recover() == [:moved]
   office.desk.write_file("/lease", "amended")
   expect office.usb.read_file("/jan/lease") == scan(1, 5000)
+}
+
+// Each of these is a name outside the folder for a different file inside it.
+const outside_names: List<Text> = ["/blank", "/lease", "/order"]
+
+test "every split file is held for as long as the source keeps the original" {
+  var start = with_outside_link(), held_in = Set<Phase>()
+  start.desk.hard_link("/scans/jan/blank", "/blank")
+  start.desk.hard_link("/scans/jan/signed/order", "/order")
+  start.desk.symlink("order", "/alias")
+  original = look_at(edit start.desk, "/scans/jan")
+
+  var moments = start.interruptions_of(each(Pulled.all), 0, move_and_split)
+  for edit office in moments {
+    if office.desk.pending_moves().first() is some(move) {
+      held_in.add(move.phase)
+      for path in outside_names + ["/alias"] {
+        expect office.desk.write_file(path, "amended") fails :held(_)
+      }
+
+      expect look_at(edit office.desk, move.hidden_path else move.from) == original
+    }
+
+    _ = office.recover()
+    for path in outside_names { office.desk.write_file(path, "amended") }
+  }
+
+  expect held_in == Set.of([Phase.offered, :handed_over])
+}
+
+test "a split file's outside name can be removed, and used again, at any point in the move" {
+  var plain = Office.new()
+  original = look_at(edit plain.desk, "/scans/jan")
+  var moments = with_outside_link().interruptions_of(:usb, 0, move_and_split)
+  for edit office in moments {
+    office.desk.remove_all("/lease")
+    office.desk.write_file("/lease", "amended")
+    if office.desk.pending_moves().first() is some(move) {
+      expect look_at(edit office.desk, move.hidden_path else move.from) == original
+    }
+
+    _ = office.recover()
+    expect look_at(edit office.usb, "/jan") == original
+    expect office.desk.read_file("/lease") == "amended".bytes
+  }
+}
+
+test "canceling a move lets go of its split files" {
+  var office = with_outside_link()
+  expect office.interrupt(:usb, 6, 0, move_and_split)
+  office.desk.cancel_move(office.desk.pending_moves()[0].id)
+  office.desk.write_file("/lease", "amended")
+  expect office.desk.read_file("/scans/jan/lease") == "amended".bytes
 }
 
 // Moves /scans/jan to /archive/2027, with a symbolic link in its subfolder.

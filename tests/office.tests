@@ -70,13 +70,19 @@ pub fn Office.interrupt(
 
 // Returns the office as it's left by each moment at which a volume can be pulled out of its move.
 pub fn Office.interruptions(self, pulled: Pulled, seed: Int) -> List<Office> {
+  @interruptions_of(pulled, seed, (edit office) => office.move())
+}
+
+pub fn Office.interruptions_of(
+  self,
+  pulled: Pulled,
+  seed: Int,
+  work: fn(edit Office) fails Unplugged | Refusal,
+) -> List<Office> {
   var found = List<Office>()
   loop {
     var attempt = copy self
-    if not attempt.interrupt(pulled, found.size, seed, (edit office) => office.move()) {
-      return found
-    }
-
+    if not attempt.interrupt(pulled, found.size, seed, work) { return found }
     found.push(attempt)
   }
 }
