@@ -116,6 +116,22 @@ test "the work that's lost doesn't grow as the interruptions add up" {
   expect_one_batch_lost_to_each(pulls, each(Shape.all), 2)
 }
 
+test "a recovery keeps to its batch, whichever volume is named first" {
+  var office = office_with(:names)
+  expect office.interrupt(:usb, 3, 0, (edit both) => carry_on(edit both, 2))
+
+  is_source_first = each(true, false)
+  expect office.interrupt(:usb, 3, 0, (edit both) => {
+    _ = if is_source_first {
+      recover(edit both.desk, edit both.usb, 7)
+    } else {
+      recover(edit both.usb, edit both.desk, 7)
+    }
+  })
+
+  expect amount_on(edit office.usb).units == 7
+}
+
 test "a batch is 64 KiB unless the caller says, both in a move and in a recovery" {
   var desk = Volume.format(200_000), usb = Volume.format(200_000)
   desk.make_folder("/box")

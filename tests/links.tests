@@ -13,6 +13,7 @@ fn move_and_split(edit office: Office) {
 
 test "a move that would split a hard link is refused" {
   var office = with_outside_link()
+  for index in 0..each(0..3) { office.desk.hard_link("/lease", "/lease {index}") }
   expect office.move() fails :linked_outside("/scans/jan/lease")
   expect office.phases() == (none, none)
 }

@@ -1,4 +1,4 @@
-import safemove { Unplugged, Volume, move_folder }
+import safemove { Refusal, Unplugged, Volume, move_folder, recover }
 import ./office { Office, capacity, look_at, scan }
 
 test "a folder arrives whole, and leaves nothing behind" {
@@ -56,6 +56,24 @@ test "a move needs two different volumes, both mounted" {
   expect office.desk.traffic() == before
 }
 
+// What such a volume has in memory may be a change that its disk never got.
+test "nothing is decided or reported from an unplugged volume's records" {
+  var office = Office.new().stopped_at(:offered, :complete)
+  id = office.desk.pending_moves()[0].id
+  office.desk.unplug_after(0)
+  expect office.desk.cancel_move(id) fails Unplugged {}
+
+  before = office.usb.traffic()
+  expect office.desk.cancel_move(id) fails Unplugged {}
+  expect office.desk.pending_moves() fails Unplugged {}
+  expect recover(edit office.desk, edit office.usb) fails Unplugged {}
+  expect recover(edit office.usb, edit office.desk) fails Unplugged {}
+  expect office.usb.traffic() == before
+
+  office.desk.mount()
+  expect office.recover() == [:moved]
+}
+
 test "the target needs room for shared contents only once" {
   var office = Office.new(), tight = Volume.format(11 * 512), exact = Volume.format(12 * 512)
   expect move_folder(edit office.desk, "/scans/jan", edit tight, "/jan") fails :disk_full
@@ -100,6 +118,23 @@ test "a folder can be moved off a volume that's completely full" {
   original = look_at(edit desk, "/a")
   move_folder(edit desk, "/a", edit usb, "/a")
   expect look_at(edit usb, "/a") == original and desk.free_bytes() == 2048
+}
+
+test "moves that pile up are refused before their records outgrow the catalog" {
+  var desk = Volume.format(0, 1024), usb = Volume.format(0), started = 0
+  for index in 0..8 { desk.make_folder("/{index}") }
+  for index in 0..8 {
+    usb.unplug_after(0)
+    move_folder(edit desk, "/{index}", edit usb, "/{index} {"x".repeat(400)}") catch failure {
+      if failure is Unplugged(_) { started += 1 } else { expect failure is Refusal(:catalog_full) }
+    }
+
+    usb.mount()
+  }
+
+  desk.mount()
+  expect started == 2 and desk.pending_moves().size == 2
+  expect recover(edit desk, edit usb).map(move => move.outcome) == [:moved, :moved]
 }
 
 test "a very deep folder with odd names can be moved, even in one batch" {

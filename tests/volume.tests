@@ -32,6 +32,14 @@ test "hard links and symbolic links lead to the same contents" {
   expect volume.list("/")[1].kind == :symlink("scans/page")
 }
 
+test "a path follows 40 symbolic links, and no more" {
+  var volume = Volume.format(512)
+  volume.write_file("/0", "signed")
+  for index in 0..41 { volume.symlink("{index}", "/{index + 1}") }
+  expect volume.read_file("/40") == "signed".bytes
+  expect volume.read_file("/41") fails :link_loop("/41")
+}
+
 test "a call that's refused changes nothing" {
   var volume = desk()
   expect volume.make_folder("/scans") fails :exists("/scans")
