@@ -60,6 +60,11 @@ pub fn move_folder(
   batch_sectors: BatchSectors = default_batch_sectors,
   outside_links: OutsideLinks = :refuse,
 ) fails Unplugged | Refusal uses Random {
+  claim succeeds == (mover.settle returned :moved)
+  claim if fails Refusal(_) {
+    mover.hand_over never returned _ and mover.publish never called
+  }
+
   check_pair(source, target)
   origin = source.slot_to_vacate(from)
   folder = origin.route() else panic("the slot has a node")
@@ -94,10 +99,19 @@ pub fn recover(
   edit other: Volume,
   batch_sectors: BatchSectors = default_batch_sectors,
 ) -> List<Recovered> fails Unplugged | Refusal {
+  // A move is settled in its own direction, and reported as it was settled.
+  claim before mover.settle(source, _, terms, _) { source.id == terms.source }
+  claim if succeeds {
+    every move in result { was_settled_as(move) }
+  }
+
   check_pair(one, other)
 
   var report = List<Recovered>()
   for terms in moves_between(one.store, other.store) {
+    invariant one.store.id == old one.store.id and other.store.id == old other.store.id
+    invariant every move in report { was_settled_as(move) }
+
     outcome = if terms.source == one.store.id {
       mover.settle(edit one.store, edit other.store, terms, batch_sectors)
     } else {
@@ -147,11 +161,21 @@ pub fn Volume.cancel_move(edit self, id: MoveId) fails Unplugged | Refusal {
   }
 }
 
+spec fn was_settled_as(move: Recovered) -> Bool {
+  any mover.settle(_, _, terms, _) returned outcome {
+    terms.id == move.id and outcome == move.outcome
+  }
+}
+
 // Moves that have been decided come first, since they free space that the others may need.
 fn moves_between(one: Store, other: Store) -> List<Terms> {
+  claim every terms in result { terms.source == one.id or terms.source == other.id }
+
   pair = [one.id, other.id]
   var moves = Map<MoveId, Terms>()
   for pending in one.intents.values() + other.intents.values() {
+    invariant every _, known in moves { known.source == one.id or known.source == other.id }
+
     terms = pending.terms
     if pair.has(terms.source) and pair.has(terms.target) { moves[terms.id] = terms }
   }

@@ -33,8 +33,25 @@ pub fn settle(
   terms: Terms,
   batch: BatchSectors,
 ) -> Outcome {
+  spec was = records(old source, old target, terms.id)
   claim if succeeds and result is not :mismatched {
     source.phase_of(terms.id) is none and target.phase_of(terms.id) is none
+  }
+
+  // `moved` means that the target has shown its copy, and that the source never took it back.
+  claim if succeeds and result is :moved and was != Records { source: none, target: none } {
+    has_published(was) and was.source != :withdrawn and withdraw never called
+  }
+
+  // `retreated` means that the original was never hidden, and that the copy was never shown.
+  claim if succeeds and result is :retreated(_) { has_kept_original(was) }
+  claim if fails Refusal(_) { has_kept_original(was) }
+
+  claim source.changed_only(old source, terms.id) and target.changed_only(old target, terms.id)
+  claim if next_step(was.source, was.target) == :mismatch {
+    succeeds and result is :mismatched and identical((source, target), (old source, old target))
+  } else {
+    fails or result is not :mismatched
   }
 
   manifest = manifest_for(source, target, terms)
@@ -45,6 +62,33 @@ pub fn settle(
   }
 
   loop {
+    spec now = records(source, target, terms.id)
+
+    invariant if next_step(was.source, was.target) == :mismatch {
+      identical((source, target), (old source, old target))
+    } else {
+      next_step(now.source, now.target) != :mismatch
+    }
+
+    invariant source.changed_only(old source, terms.id)
+    invariant target.changed_only(old target, terms.id)
+    invariant outcome is not :mismatched
+    invariant if outcome is :retreated(_) {
+      now.source == :withdrawn or now == Records { source: none, target: none }
+    } else {
+      now.source != :withdrawn and was.source != :withdrawn and withdraw never called
+    }
+
+    invariant if next_step(was.source, was.target) != :mismatch
+        and (outcome is :retreated(_) or now.source == :offered) {
+      has_kept_original(was)
+    }
+
+    invariant if outcome is :moved
+        and (now.target == :published or now == Records { source: none, target: none }) {
+      was == Records { source: none, target: none } or has_published(was)
+    }
+
     match next_step(source.phase_of(terms.id), target.phase_of(terms.id)) {
       :done => return outcome
       :mismatch => return :mismatched
@@ -67,6 +111,15 @@ spec fn records(source: Store, target: Store, id: MoveId) -> Records {
   Records { source: source.phase_of(id), target: target.phase_of(id) }
 }
 
+spec fn has_published(was: Records) -> Bool { was.target == :published or publish returned _ }
+
+spec fn has_kept_original(was: Records) -> Bool {
+  was.source is some(:offered | :withdrawn)
+    and was.target != :published
+    and hand_over never returned _
+    and publish never called
+}
+
 fn take_step(
   edit source: Store,
   edit target: Store,
@@ -76,6 +129,17 @@ fn take_step(
 ) {
   // This ties the code to the laws in proved.stet.
   claim can_follow(records(old source, old target, terms.id), records(source, target, terms.id))
+
+  spec was = records(old source, old target, terms.id)
+  spec step = next_step(was.source, was.target)
+  claim source.changed_only(old source, terms.id) and target.changed_only(old target, terms.id)
+  claim if fails Refusal(_) { records(source, target, terms.id) == was }
+  claim if source.phase_of(terms.id) == :withdrawn { was.source == :withdrawn }
+  claim withdraw never called
+  claim (publish returned _) == (succeeds and step == :publish)
+  claim (hand_over returned _) == (succeeds and step == :hand_over)
+  claim (publish called) == (step == :publish)
+  claim if succeeds and step == :hand_over { source.phase_of(terms.id) == :handed_over }
 
   claim before hand_over { (old target).phase_of(terms.id) == :complete }
   claim before publish { (old source).phase_of(terms.id) == :handed_over }

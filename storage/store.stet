@@ -104,6 +104,13 @@ pub fn Store.free_sectors(self) -> Size { @space.sectors }
 
 pub fn Store.phase_of(self, id: MoveId) -> Phase? { @intents.get(id)?.phase }
 
+// Whether this is the same volume, with the same records of every move but one.
+pub spec fn Store.changed_only(self, was: Store, id: MoveId) -> Bool {
+  @id == was.id and every other: MoveId {
+    other == id or identical(@intents.get(other), was.intents.get(other))
+  }
+}
+
 pub fn Store.read(edit self, contents: Contents) -> List<u8> {
   var buffer = List<u8>()
   buffer.reserve(contents.size)
@@ -136,11 +143,21 @@ pub fn Store.commit(edit self, take draft: Draft) { @save(Record { edits: draft.
 
 // Saves a move's intent record, in the same write as the draft.
 pub fn Store.record(edit self, take intent: Intent, take draft: Draft = Draft.new()) {
+  claim @changed_only(old self, intent.terms.id)
+  claim if fails Refusal(_) {
+    identical(self, old self)
+  } else {
+    identical(@intents.get(intent.terms.id), some(intent))
+  }
+
   @save(Record { edits: draft.edits, move: IntentChange { id: intent.terms.id, intent } })
 }
 
 // Removes a move's intent record, in the same write as the draft.
 pub fn Store.forget(edit self, id: MoveId, take draft: Draft = Draft.new()) {
+  claim @changed_only(old self, id)
+  claim if fails Refusal(_) { identical(self, old self) } else { not @intents.has(id) }
+
   @save(Record { edits: draft.edits, move: IntentChange { id, intent: none } })
 }
 
