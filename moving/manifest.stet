@@ -17,14 +17,29 @@ pub type Task =
   | hard_link(Edit)
   | contents(Run)
 
+pub spec fn Task.units(self) -> Int {
+  if self is :contents(run) { (run.size + 511) / 512 } else { 1 }
+}
+
 // `start` and `end` are positions, in units.
 type Item { start: Size, end: Size, task: Task }
+  claim @end - @start == @task.units()
 
 pub type Manifest {
   items: List<Item> = [],
   pub readonly units: Size = 0,
   pub readonly first_node: NodeId,  // The copy of the folder itself.
   pub readonly end_node: NodeId,    // The copies of what it holds have the ids between the two.
+}
+  // Each unit belongs to exactly one item, and the items are in order.
+  claim @units == (@items.last()?.end else 0) and (@items.first()?.start else 0) == 0
+  claim has_no_gaps(@items)
+  claim every i in 0..@items.size {
+    every j in 0..i { @items[j].end <= @items[i].start }
+  }
+
+spec fn has_no_gaps(items: [Item]) -> Bool {
+  every i in 1..items.size { items[i].start == items[i - 1].end }
 }
 
 pub fn Manifest.of(tree: Tree, folder: Route, to: [Text], first_node: NodeId) -> Manifest {
@@ -66,11 +81,48 @@ pub fn Manifest.sectors(self) -> Int {
 
 // Returns the tasks for the units from `start` up to `end`.
 pub fn Manifest.tasks(self, start: Size, end: Size) -> List<Task> {
+  claim if start <= end <= @units { result.sum(task => task.units()) == end - start }
+  claim every item in @items {
+    if item.start < end and start < item.end { result.has(item.task_within(start, end)) }
+  }
+
   rest = @items[@items.partition_point(item => item.end <= start)..]
-  rest[..rest.partition_point(item => item.start < end)].map(item => item.task_within(start, end))
+  touched = rest[..rest.partition_point(item => item.start < end)]
+  tasks = touched.map(item => item.task_within(start, end))
+  proof if start <= end and touched.size > 0 { units_add_up(touched, tasks, start, end) }
+  tasks
+}
+
+proof fn units_add_up(items: [Item], tasks: [Task], start: Int, end: Int) {
+  require items.size > 0 and tasks.size == items.size and has_no_gaps(items)
+  require every i in 0..items.size {
+    start < items[i].end
+      and items[i].start < end
+      and tasks[i].units() == min(end, items[i].end) - max(start, items[i].start)
+  }
+
+  spec last = items.size - 1
+  claim tasks.sum(task => task.units()) == min(end, items[last].end) - max(start, items[0].start)
+
+  if last > 0 { units_add_up(items[..last], tasks[..last], start, end) }
 }
 
 fn Item.task_within(self, start: Size, end: Size) -> Task {
+  spec from = max(start, @start)
+  spec to = min(end, @end)
+  claim if @task is not :contents(_) { result == @task }
+
+  // The piece is of the same file, and is exactly the bytes that are in those units' sectors.
+  claim if @task is :contents(run) and from <= to and from < @end {
+    result is :contents(piece)
+      and piece.file == run.file
+      and piece.sector == run.sector + from - @start
+      and piece.size
+        == if to == @end { run.size - 512 * (from - @start) } else { 512 * (to - from) }
+  }
+
+  claim if @start < end and start < @end and start <= end { result.units() == to - from }
+
   :contents(run) = @task else return @task
   first_sector = max(start - @start, 0)
   end_byte = min((end - @start) * sector_size, run.size)
@@ -88,6 +140,8 @@ fn Manifest.add_contents(edit self, file: NodeId, contents: Contents) {
 }
 
 fn Manifest.add(edit self, units: Size, take task: Task) {
+  proved require units == task.units()
+
   @items.push(Item { start: @units, end: @units + units, task })
   @units += units
 }

@@ -4,8 +4,8 @@ import ../storage/intent { FolderPath, Intent, MoveId, Phase, Progress, Terms }
 import ../storage/refusal { Refusal }
 import ../storage/route { Slot, path_of, slot_at }
 import ../storage/store { Draft, Store }
-import ../storage/tree { hidden_root }
-import ./manifest { Manifest }
+import ../storage/tree { Edit, hidden_root }
+import ./manifest { Manifest, Run, Task }
 import ./protocol { Records, can_follow, next_step }
 
 pub type BatchSectors = Size where it >= 1
@@ -141,6 +141,14 @@ fn take_step(
   claim (publish called) == (step == :publish)
   claim if succeeds and step == :hand_over { source.phase_of(terms.id) == :handed_over }
 
+  // A copy starts from the manifest's first unit, and is only complete at its last.
+  claim if was.target is none { copied(target, terms.id) == 0 }
+  claim before Store.record(_, saved, _) {
+    if saved.phase == :complete {
+      manifest is some(work) and saved.progress.copied == work.units
+    }
+  }
+
   claim before hand_over { (old target).phase_of(terms.id) == :complete }
   claim before publish { (old source).phase_of(terms.id) == :handed_over }
 
@@ -196,9 +204,63 @@ fn copy_batch(
   manifest: Manifest,
   batch: BatchSectors,
 ) {
-  var progress = copy progress_of(target, terms), draft = Draft.new()
+  spec start = copied(old target, terms.id)
+
+  // The position only moves past units whose tasks are saved with it, and `complete` is only saved
+  // at the end of the manifest.
+  claim before Store.record(_, saved, draft) {
+    any Manifest.tasks(_, from, to) returned tasks {
+      from == start and to == saved.progress.copied and does_all(draft.edits, tasks)
+    }
+  }
+
+  claim before Store.record(_, saved, _) {
+    saved.progress.copied == min(start + batch, manifest.units)
+      and (saved.phase == :complete) == (saved.progress.copied == manifest.units)
+  }
+
+  claim if succeeds {
+    copied(target, terms.id) == min(start + batch, manifest.units)
+  }
+
+  // This is the most that an interruption can waste, in names and sectors, and in bytes read.
+  claim draft_of.calls.size <= 1
+  claim before draft_of(_, _, tasks) {
+    start > manifest.units or tasks.sum(task => task.units()) <= batch
+  }
+
+  claim if start <= manifest.units {
+    source.traffic().bytes_read - (old source).traffic().bytes_read <= 512 * batch
+  }
+
+  var progress = copy progress_of(target, terms)
   end = min(progress.copied + batch, manifest.units)
-  for task in take manifest.tasks(progress.copied, end) {
+  draft = draft_of(edit source, edit target, manifest.tasks(progress.copied, end))
+  progress.copied = end
+  phase: Phase = if end == manifest.units { :complete } else { :copying }
+  target.record(Intent { terms, phase, progress }, draft)
+}
+
+// Copies the tasks' contents to the target's free sectors, and returns the edits that will use
+// them.
+fn draft_of(edit source: Store, edit target: Store, take tasks: List<Task>) -> Draft {
+  claim if succeeds { does_all(result.edits, old tasks) }
+  claim source.traffic().bytes_read - (old source).traffic().bytes_read
+    <= 512 * (old tasks).sum(task => task.units())
+
+  // Each file gets the bytes that were just read from its own run of sectors.
+  claim before Store.append(_, _, file, contents) {
+    last Store.read_run(_, sector, size) returned bytes
+      and bytes == contents
+      and (old tasks).has(:contents(Run { file, sector, size }))
+  }
+
+  var draft = Draft.new()
+  for index, task in take tasks {
+    invariant does_all(draft.edits, (old tasks)[..index])
+    invariant source.traffic().bytes_read - (old source).traffic().bytes_read
+      <= 512 * (old tasks)[..index].sum(done => done.units())
+
     match take task {
       :new_node(create, link) => {
         draft.add(create)
@@ -209,9 +271,22 @@ fn copy_batch(
     }
   }
 
-  progress.copied = end
-  phase: Phase = if end == manifest.units { :complete } else { :copying }
-  target.record(Intent { terms, phase, progress }, draft)
+  draft
+}
+
+spec fn copied(target: Store, id: MoveId) -> Int { target.intents.get(id)?.progress.copied else 0 }
+
+// Whether the edits are those that the tasks call for, in order, and no others.
+spec fn does_all(edits: [Edit], tasks: [Task]) -> Bool {
+  task = tasks.last() else return edits.is_empty()
+  count = if task is :new_node(_, _) { 2 } else { 1 }
+  if edits.size < count { return false }
+  final = edits[edits.size - 1]
+  does_all(edits[..edits.size - count], tasks[..tasks.size - 1]) and match task {
+    :new_node(create, link) => edits[edits.size - 2] == create and final == link
+    :hard_link(link) => final == link
+    :contents(run) => final is :append(file, more) and file == run.file and more.size == run.size
+  }
 }
 
 // The decisive write. It hides the original, and records that the folder is the target's.

@@ -27,7 +27,7 @@ Record is Bytes
 
 // A change that's being put together. Dropping it leaves the store as it was.
 pub type Draft {
-  edits: List<Edit> = [],
+  pub readonly edits: List<Edit> = [],
   next_sector: Size = 0,  // This draft has filled the free sectors before this one.
 }
 
@@ -122,11 +122,26 @@ pub fn Store.read(edit self, contents: Contents) -> List<u8> {
   buffer
 }
 
-pub fn Store.read_run(edit self, sector: Size, size: Size) -> List<u8> { @disk.read(sector, size) }
+pub fn Store.read_run(edit self, sector: Size, size: Size) -> List<u8> {
+  claim identical(self, Store { ..old self, disk: @disk })
+  claim if succeeds { result.size == size }
+  claim @traffic().bytes_read - (old self).traffic().bytes_read == if succeeds { size } else { 0 }
+
+  @disk.read(sector, size)
+}
 
 // Writes bytes to free sectors, and has the draft append them to a file. The file's size so far has
 // to be a whole number of sectors.
 pub fn Store.append(edit self, edit draft: Draft, file: NodeId, contents: [u8]) {
+  claim identical(self, Store { ..old self, disk: @disk })
+  claim if succeeds {
+    draft.edits.size == old draft.edits.size + 1
+      and draft.edits.starts_with(old draft.edits)
+      and draft.edits[draft.edits.size - 1] is :append(id, more)
+      and id == file
+      and more.size == contents.size
+  }
+
   extents = @space.find(draft.next_sector, sectors_for(contents.size)) else fail Refusal.disk_full
   var offset = 0
   for extent in extents {
