@@ -64,6 +64,8 @@ pub fn settle(
   loop {
     spec now = records(source, target, terms.id)
 
+    decreases work_left(source, target, terms.id, manifest)
+
     invariant if next_step(was.source, was.target) == :mismatch {
       identical((source, target), (old source, old target))
     } else {
@@ -111,6 +113,20 @@ spec fn records(source: Store, target: Store, id: MoveId) -> Records {
   Records { source: source.phase_of(id), target: target.phase_of(id) }
 }
 
+// An upper bound on the writes that a move still needs, whether it finishes or retreats.
+spec fn work_left(source: Store, target: Store, id: MoveId, manifest: Manifest?) -> Int {
+  units = manifest?.units else 0
+  match next_step(source.phase_of(id), target.phase_of(id)) {
+    :accept => 6 + units
+    :copy_batch => 5 + max(units - copied(target, id), 0)
+    :hand_over => 4
+    :publish => 3
+    :delete_original | :discard_copy => 2
+    :forget_on_source | :forget_on_target => 1
+    :done | :mismatch => 0
+  }
+}
+
 spec fn has_published(was: Records) -> Bool { was.target == :published or publish returned _ }
 
 spec fn has_kept_original(was: Records) -> Bool {
@@ -147,6 +163,12 @@ fn take_step(
     if saved.phase == :complete {
       manifest is some(work) and saved.progress.copied == work.units
     }
+  }
+
+  // A step that succeeds has brought the end nearer.
+  claim if succeeds and step is not :done | :mismatch {
+    work_left(source, target, terms.id, manifest)
+      < work_left(old source, old target, terms.id, manifest)
   }
 
   claim before hand_over { (old target).phase_of(terms.id) == :complete }
