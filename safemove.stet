@@ -12,6 +12,7 @@ import ./storage/intent { Intent, Terms }
 import ./storage/refusal
 import ./storage/route { Slot, hidden_prefix, locate, path_of, resolve, resolve_to_read }
 import ./storage/store { Draft, Store }
+import ./storage/tree { NodeId, Tree }
 
 // The failure of a call that needed a volume which was unplugged. The call may have taken effect.
 pub type Unplugged = disk.Unplugged
@@ -150,6 +151,11 @@ pub fn Volume.cancel_move(edit self, id: MoveId) fails Unplugged | Refusal {
   claim before mover.withdraw { (old @store).phase_of(id) == :offered }
   claim if (old @store).phase_of(id) is not some(:offered | :withdrawn) {
     fails and identical(self, old self)
+  }
+
+  // A record is always kept under its own id. That comes from the disk, so it's only tested.
+  claim if (old @store.intents).get(id)?.terms.id == id {
+    @store.changed_only(old @store, id) and (fails or @store.phase_of(id) == :withdrawn)
   }
 
   @store.check_mounted()

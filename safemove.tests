@@ -2,7 +2,7 @@
 // There are so few names that moves, hard links and removals keep running into each other.
 
 import random { Rng }
-import ./storage/tree { NodeId, Tree, hidden_root, root }
+import ./storage/tree { hidden_root, root }
 import ./tests/office { Seen, SeenFile, look_at }
 
 const capacity = 8192
@@ -33,6 +33,8 @@ fn Volume.audit_nodes(self) {
       expect @store.intents.any((_, pending) => pending.linked_outside.has(id))
     }
   }
+
+  expect @store.intents.all((id, pending) => pending.terms.id == id)
 
   hidden_paths = @list("hidden:").map(entry => "hidden:{entry.name}")
   expect hidden_paths == @pending_moves().filter_map(move => move.hidden_path).sorted()

@@ -8,6 +8,18 @@ pub type Traffic = disk.Traffic
 // A small file system on a simulated disk. Paths start with "/". A call that changes a volume takes
 // effect whole or not at all, and is safe from unplugging once it has returned.
 pub type Volume { store: Store }
+  // Rule 3, for each call on a lone volume, and any that's added later. `mount` reads all this back
+  // from the disk, and claims that it writes nothing.
+  claim every pub method except [mount] { keeps_hidden_nodes(old @store.tree, @store.tree) }
+  claim every pub method except [mount, cancel_move] {
+    identical(@store.intents, old @store.intents)
+  }
+
+spec fn keeps_hidden_nodes(was: Tree, now: Tree) -> Bool {
+  every hidden: Set<NodeId> {
+    if was.hides(hidden) { now.has_kept(was, hidden) }
+  }
+}
 
 pub type Kind = folder | file(FileInfo) | symlink(Text)
 

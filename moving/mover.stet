@@ -171,6 +171,7 @@ fn take_step(
       < work_left(old source, old target, terms.id, manifest)
   }
 
+  claim before delete_hidden { was.target == :published or was.source == :withdrawn }
   claim before hand_over { (old target).phase_of(terms.id) == :complete }
   claim before publish { (old source).phase_of(terms.id) == :handed_over }
 

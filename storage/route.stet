@@ -22,6 +22,10 @@ pub fn Route.node(self) -> NodeId { @nodes[@names.size] }
 // Whether this route ends at a folder, or anywhere under it.
 pub fn Route.passes(self, folder: Route) -> Bool { @nodes.get(folder.names.size) == folder.node() }
 
+pub spec fn Route.avoids(self, hidden: Set<NodeId>) -> Bool {
+  every node in @nodes { not hidden.has(node) }
+}
+
 pub fn Slot.names(self) -> List<Text> { @folder.names + [@name] }
 
 // Returns the route to the node that's in the slot.
@@ -37,6 +41,10 @@ pub fn path_of(names: [Text]) -> Text { "/{names.join("/")}" }
 
 // Follows a path to its end, including a symbolic link there.
 pub fn resolve(tree: Tree, path: Str) -> Route {
+  claim every hidden: Set<NodeId> {
+    if succeeds and tree.hides(hidden) { result.avoids(hidden) }
+  }
+
   if not path.starts_with("/") { fail Refusal.bad_path(path) }
   var route = Route.at(root)
   route.follow(tree, path)
@@ -53,6 +61,10 @@ pub fn resolve_to_read(tree: Tree, path: Str) -> Route {
 
 // Follows a path up to its last name, which needn't exist.
 pub fn locate(tree: Tree, path: Str) -> Slot {
+  claim every hidden: Set<NodeId> {
+    if succeeds and tree.hides(hidden) { result.folder.avoids(hidden) }
+  }
+
   var trimmed: Str = path
   while trimmed.strip_suffix("/") is some(shorter) { trimmed = shorter }
   (folder_path, last) = trimmed.cut_last('/')
@@ -99,8 +111,16 @@ pub fn each_under(tree: Tree, folder: Route, visit: fn(Route)) {
 
 // Moves along a path, which starts from here unless it begins with a slash.
 pub fn Route.follow(edit self, tree: Tree, path: Str) {
+  claim every hidden: Set<NodeId> {
+    if tree.hides(hidden) and (old self).avoids(hidden) { @avoids(hidden) }
+  }
+
   var pending = List<Str>(), links_followed = 0, next_path: Str? = path
   loop {
+    invariant every hidden: Set<NodeId> {
+      if tree.hides(hidden) and (old self).avoids(hidden) { @avoids(hidden) }
+    }
+
     if next_path.take() is some(more) {
       if more.starts_with("/") { self = Route.at(root) }
       pending.extend(more.split('/').list().reversed())

@@ -154,7 +154,21 @@ pub fn Store.append(edit self, edit draft: Draft, file: NodeId, contents: [u8]) 
   draft.add(:append(file, Contents { size: contents.size, extents }))
 }
 
-pub fn Store.commit(edit self, take draft: Draft) { @save(Record { edits: draft.edits }) }
+pub fn Store.commit(edit self, take draft: Draft) {
+  claim identical(@intents, old @intents)
+  claim keeps_what_it_avoids(old draft.edits, old @tree, @tree)
+
+  @save(Record { edits: draft.edits })
+}
+
+// Whether the hidden nodes that none of the edits names are as they were.
+pub spec fn keeps_what_it_avoids(edits: [Edit], was: Tree, now: Tree) -> Bool {
+  every hidden: Set<NodeId> {
+    if was.hides(hidden) and edits.all(change => change.avoids(hidden)) {
+      now.has_kept(was, hidden)
+    }
+  }
+}
 
 // Saves a move's intent record, in the same write as the draft.
 pub fn Store.record(edit self, take intent: Intent, take draft: Draft = Draft.new()) {
@@ -177,6 +191,8 @@ pub fn Store.forget(edit self, id: MoveId, take draft: Draft = Draft.new()) {
 }
 
 fn Store.save(edit self, record: Record) {
+  claim if record.move is none { identical(@intents, old @intents) }
+
   if not @has_room_for(record) { fail Refusal.catalog_full }
 
   @apply(record)
@@ -190,7 +206,15 @@ fn Store.save(edit self, record: Record) {
 }
 
 fn Store.apply(edit self, record: Record) {
-  for change in record.edits { @tree.apply(change, edit @space) }
+  claim keeps_what_it_avoids(record.edits, old @tree, @tree)
+  claim if record.move is none { identical(@intents, old @intents) }
+
+  for change in record.edits {
+    invariant keeps_what_it_avoids(record.edits, old @tree, @tree)
+
+    @tree.apply(change, edit @space)
+  }
+
   move = record.move else return
   if move.intent is some(intent) {
     @intents[move.id] = intent

@@ -54,6 +54,33 @@ pub fn Tree.child(self, folder: NodeId, name: Str) -> NodeId? {
   entries.get(name)
 }
 
+// Whether these nodes are out of a visible path's reach: `root` isn't one of them, and no other
+// folder has a name for one. That's true of the hidden root with all that's only under it.
+pub spec fn Tree.hides(self, hidden: Set<NodeId>) -> Bool {
+  not hidden.has(root)
+    and every id in hidden { id < @next_id }
+    and every id, node in @nodes { hidden.has(id) or node.names_none_of(hidden) }
+}
+
+spec fn Node.names_none_of(self, hidden: Set<NodeId>) -> Bool {
+  :folder(entries) = @body else return true
+  every _, child in entries { not hidden.has(child) }
+}
+
+// Whether these nodes are still hidden, and each is just as it was.
+pub spec fn Tree.has_kept(self, was: Tree, hidden: Set<NodeId>) -> Bool {
+  @hides(hidden) and every id in hidden { identical(@nodes.get(id), was.nodes.get(id)) }
+}
+
+pub spec fn Edit.avoids(self, hidden: Set<NodeId>) -> Bool {
+  match self {
+    :new_folder(id) | :new_file(id) | :new_symlink(id, _) => not hidden.has(id)
+    :unlink(id, _) | :append(id, _) | :truncate(id) => not hidden.has(id)
+    :link(folder, _, id) => not hidden.has(folder) and not hidden.has(id)
+    :reserve_ids_below(_) => true
+  }
+}
+
 // Returns the most that this edit can add to a tree's weight.
 pub fn Edit.growth(self) -> Size {
   match self {
@@ -66,6 +93,10 @@ pub fn Edit.growth(self) -> Size {
 }
 
 pub fn Tree.apply(edit self, change: Edit, edit space: FreeSpace) {
+  claim every hidden: Set<NodeId> {
+    if (old self).hides(hidden) and change.avoids(hidden) { @has_kept(old self, hidden) }
+  }
+
   match change {
     :new_folder(id) => @add(id, :folder(Map()))
     :new_file(id) => @add(id, :file(Contents {}))
@@ -112,9 +143,19 @@ fn Tree.link(edit self, folder: NodeId, name: Str, id: NodeId) {
 }
 
 fn Tree.unlink(edit self, folder: NodeId, name: Str, edit space: FreeSpace) {
+  claim every hidden: Set<NodeId> {
+    if (old self).hides(hidden) and not hidden.has(folder) { @has_kept(old self, hidden) }
+  }
+
   var unlinked: List<NodeId> = [@entries(folder).swap_remove(name) else panic("the name exists")]
   @weight -= name_weight(name)
   while unlinked.pop() is some(id) {
+    invariant every hidden: Set<NodeId> {
+      if (old self).hides(hidden) and not hidden.has(folder) {
+        @has_kept(old self, hidden) and every next in unlinked { not hidden.has(next) }
+      }
+    }
+
     @node(id).links -= 1
     if @node(id).links > 0 { continue }
 
@@ -122,6 +163,12 @@ fn Tree.unlink(edit self, folder: NodeId, name: Str, edit space: FreeSpace) {
     @weight -= node_weight
     match node.body {
       :folder(entries) => for inner_name, inner in entries {
+        invariant every hidden: Set<NodeId> {
+          if (old self).hides(hidden) and not hidden.has(folder) {
+            every next in unlinked { not hidden.has(next) }
+          }
+        }
+
         @weight -= name_weight(inner_name)
         unlinked.push(inner)
       }
@@ -132,6 +179,10 @@ fn Tree.unlink(edit self, folder: NodeId, name: Str, edit space: FreeSpace) {
 }
 
 fn Tree.append(edit self, id: NodeId, more: Contents, edit space: FreeSpace) {
+  claim every hidden: Set<NodeId> {
+    if (old self).hides(hidden) and not hidden.has(id) { @has_kept(old self, hidden) }
+  }
+
   edit contents = @contents(id)
   extents_before = contents.extents.size
   contents.size += more.size
