@@ -66,6 +66,14 @@ pub fn move_folder(
     mover.hand_over never returned _ and mover.publish never called
   }
 
+  // The offer holds every file that was found to have a name outside the folder.
+  claim before mover.settle(offering, _, terms, _) {
+    any links.linked_outside(_, _) returned found {
+      (outside_links == :split or found.is_empty())
+        and every (file, _) in found { offering.is_split_by(terms.id, file) }
+    }
+  }
+
   check_pair(source, target)
   origin = source.slot_to_vacate(from)
   folder = origin.route() else panic("the slot has a node")

@@ -87,6 +87,16 @@ pub fn Volume.read_file(edit self, path: Str) -> List<u8> fails Unplugged | Refu
 // Creates a file, or replaces the contents of one for all of its hard links. The old contents keep
 // their space until the new ones are safe. A symbolic link has to lead to a file that exists.
 pub fn Volume.write_file(edit self, path: Str, contents: [u8]) fails Unplugged | Refusal {
+  // A file that a move splits has a visible name, so it isn't among the hidden nodes.
+  claim before Store.commit(_, draft) {
+    every change in draft.edits {
+      if change is :truncate(file) | :append(file, _) {
+        file == old @store.tree.next_id
+          or every id: MoveId { not (old @store).is_split_by(id, file) }
+      }
+    }
+  }
+
   var draft = Draft.new(), file = @store.tree.next_id
   if @slot(path).node is none {
     draft.add(:new_file(file))

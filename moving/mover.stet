@@ -4,7 +4,7 @@ import ../storage/intent { FolderPath, Intent, MoveId, Phase, Progress, Terms }
 import ../storage/refusal { Refusal }
 import ../storage/route { Slot, path_of, slot_at }
 import ../storage/store { Draft, Store }
-import ../storage/tree { Edit, hidden_root }
+import ../storage/tree { Edit, NodeId, hidden_root }
 import ./manifest { Manifest, Run, Task }
 import ./protocol { Records, can_follow, next_step }
 
@@ -169,6 +169,13 @@ fn take_step(
   claim if succeeds and step is not :done | :mismatch {
     work_left(source, target, terms.id, manifest)
       < work_left(old source, old target, terms.id, manifest)
+  }
+
+  // Split files are held for as long as the source keeps the original.
+  claim every file: NodeId {
+    if (old source).is_split_by(terms.id, file) and source.phase_of(terms.id) is not none {
+      source.is_split_by(terms.id, file)
+    }
   }
 
   claim before delete_hidden { was.target == :published or was.source == :withdrawn }

@@ -104,6 +104,10 @@ pub fn Store.free_sectors(self) -> Size { @space.sectors }
 
 pub fn Store.phase_of(self, id: MoveId) -> Phase? { @intents.get(id)?.phase }
 
+pub spec fn Store.is_split_by(self, id: MoveId, file: NodeId) -> Bool {
+  @intents.get(id) is some(pending) and pending.linked_outside.has(file)
+}
+
 // Whether this is the same volume, with the same records of every move but one.
 pub spec fn Store.changed_only(self, was: Store, id: MoveId) -> Bool {
   @id == was.id and every other: MoveId {
