@@ -197,6 +197,10 @@ pub fn Store.forget(edit self, id: MoveId, take draft: Draft = Draft.new()) {
 fn Store.save(edit self, record: Record) {
   claim if record.move is none { identical(@intents, old @intents) }
 
+  // A change that succeeds has made its deciding write, and no write comes after that one.
+  claim if succeeds { journal.write_deciding_sector returned _ }
+  claim before Disk.write { journal.write_deciding_sector never returned _ }
+
   if not @has_room_for(record) { fail Refusal.catalog_full }
 
   @apply(record)
