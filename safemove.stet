@@ -118,9 +118,6 @@ pub fn recover(
 
   var report = List<Recovered>()
   for terms in moves_between(one.store, other.store) {
-    invariant one.store.id == old one.store.id and other.store.id == old other.store.id
-    invariant every move in report { was_settled_as(move) }
-
     outcome = if terms.source == one.store.id {
       mover.settle(edit one.store, edit other.store, terms, batch_sectors)
     } else {

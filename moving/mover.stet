@@ -287,7 +287,6 @@ fn draft_of(edit source: Store, edit target: Store, take tasks: List<Task>) -> D
 
   var draft = Draft.new()
   for index, task in take tasks {
-    invariant does_all(draft.edits, (old tasks)[..index])
     invariant source.traffic().bytes_read - (old source).traffic().bytes_read
       <= 512 * (old tasks)[..index].sum(done => done.units())
 

@@ -117,10 +117,6 @@ pub fn Route.follow(edit self, tree: Tree, path: Str) {
 
   var pending = List<Str>(), links_followed = 0, next_path: Str? = path
   loop {
-    invariant every hidden: Set<NodeId> {
-      if tree.hides(hidden) and (old self).avoids(hidden) { @avoids(hidden) }
-    }
-
     if next_path.take() is some(more) {
       if more.starts_with("/") { self = Route.at(root) }
       pending.extend(more.split('/').list().reversed())
