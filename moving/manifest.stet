@@ -93,6 +93,7 @@ pub fn Manifest.tasks(self, start: Size, end: Size) -> List<Task> {
   tasks
 }
 
+// The parts of neighboring items that are within a range make up one unbroken stretch of it.
 proof fn units_add_up(items: [Item], tasks: [Task], start: Int, end: Int) {
   require items.size > 0 and tasks.size == items.size and has_no_gaps(items)
   require every i in 0..items.size {

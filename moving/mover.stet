@@ -39,7 +39,7 @@ pub fn settle(
   }
 
   // `moved` means that the target has shown its copy, and that the source never took it back.
-  claim if succeeds and result is :moved and was != Records { source: none, target: none } {
+  claim if succeeds and result is :moved and not was.are_absent() {
     has_published(was) and was.source != :withdrawn and withdraw never called
   }
 
@@ -66,6 +66,7 @@ pub fn settle(
 
     decreases work_left(source, target, terms.id, manifest)
 
+    // Records that agree never come to contradict each other.
     invariant if next_step(was.source, was.target) == :mismatch {
       identical((source, target), (old source, old target))
     } else {
@@ -74,9 +75,11 @@ pub fn settle(
 
     invariant source.changed_only(old source, terms.id)
     invariant target.changed_only(old target, terms.id)
+
+    // The outcome so far is the one that the records are heading for.
     invariant outcome is not :mismatched
     invariant if outcome is :retreated(_) {
-      now.source == :withdrawn or now == Records { source: none, target: none }
+      now.source == :withdrawn or now.are_absent()
     } else {
       now.source != :withdrawn and was.source != :withdrawn and withdraw never called
     }
@@ -86,9 +89,8 @@ pub fn settle(
       has_kept_original(was)
     }
 
-    invariant if outcome is :moved
-        and (now.target == :published or now == Records { source: none, target: none }) {
-      was == Records { source: none, target: none } or has_published(was)
+    invariant if outcome is :moved and (now.target == :published or now.are_absent()) {
+      was.are_absent() or has_published(was)
     }
 
     match next_step(source.phase_of(terms.id), target.phase_of(terms.id)) {
@@ -149,6 +151,8 @@ fn take_step(
   spec was = records(old source, old target, terms.id)
   spec step = next_step(was.source, was.target)
   claim source.changed_only(old source, terms.id) and target.changed_only(old target, terms.id)
+
+  // `settle` works out its outcome from these.
   claim if fails Refusal(_) { records(source, target, terms.id) == was }
   claim if source.phase_of(terms.id) == :withdrawn { was.source == :withdrawn }
   claim withdraw never called

@@ -39,6 +39,8 @@ pub table next_step(source: Phase?, target: Phase?) -> Step {
 // The two volumes' records of one move.
 pub spec data Records { source: Phase?, target: Phase? }
 
+pub spec fn Records.are_absent(self) -> Bool { @source is none and @target is none }
+
 // Whether one write can take the records from `was` to `now`. It may have been lost, it may be the
 // source's withdrawal, or it's the next step.
 pub spec fn can_follow(was: Records, now: Records) -> Bool {
