@@ -5,10 +5,13 @@
   files that shared contents still share them, but two volumes can't share. So such a move is
   refused, unless the caller asks to split the file in two.
 - **How small is "one small batch"?** It's 128 sectors, or 64 KiB, unless the caller says otherwise.
+  A name or a symbolic link counts as one sector however long it is, so a batch of very long ones is
+  larger than that. Saving a batch may also rewrite the target's catalog, which isn't counted.
 - **When should recovery retreat?** SPEC.md asks for resuming too, so a move finishes if it can. It
   retreats only if it was canceled, or the target can no longer take the folder.
 - **What if the other volume is gone for good?** Rule 3 forbids guessing, so the hidden data keeps its
-  space and can be read, but nothing deletes it. A source that hasn't handed over can cancel.
+  space and can be read, but nothing deletes it. A source that hasn't handed over can cancel. On one
+  that has, a split file stays held, so to change it, remove its outside name and write it again.
 
 ## Rules that must always hold
 1. Unplugging either volume, at any moment, never loses a file.

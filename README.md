@@ -49,7 +49,7 @@ link outside the folder stops the move, unless you pass `outside_links: :split`.
 |-|-|-|
 | 1 | source | Its intent. The folder stays visible, but can't be changed. |
 | 2 | target | Its intent, and an empty folder under a hidden name. |
-| 3 | target | A batch of up to 64 KiB, and how far the copy has come. This repeats. |
+| 3 | target | A batch of up to 128 sectors and names, and how far the copy has come. This repeats. |
 | 4 | source | **The decisive write:** the folder is the target's, and the original is hidden. |
 | 5 | target | The folder's real name. |
 | 6 | source | The deletion of the original and of its record. |
@@ -65,25 +65,55 @@ bench/main.stet times moves that are unplugged once. A gigabyte in 10,000 scans 
 seconds, and 500,000 small files about 0.8.
 
 ## What's proved
-- Each step of a move changes the two intent records only as the protocol allows. The source hands
-  over only when the target's record says that its copy is complete, and the target shows its copy
-  only when the source's record says that it has handed over. A move that's settled as `moved` or
-  `retreated` leaves no record on either volume.
+A claim about a call's result doesn't cover a call that panics. The claims are about the catalog
+that a mounted volume has in memory. That it's the same after the next mount is only tested.
+
+**The protocol**
+- Each step of a move changes the two intent records only as the protocol allows, and leaves other
+  moves' records alone. The source hands over only when the target's record says that its copy is
+  complete, and the target shows its copy only when the source's record says that it has handed over.
 - In a model where each volume holds what its record says (proved.stet), however steps, cancellations
   and lost writes are mixed: one volume always has the whole folder, it's never visible on both, and
   when no step is left it's visible on exactly one. Neither copy is deleted unless the other volume's
   record calls for that.
+- A move that has a record is reported as `moved` only if the target has shown its copy, and as
+  `retreated` only if the source never handed over. Neither leaves a record. It's `mismatched`
+  exactly when the records contradict each other, and then neither volume is touched.
+- `move_folder` succeeds only if the folder was `moved`. After a `Refusal`, it hasn't handed over.
+- Settling a move takes a bounded number of steps. That each step ends is only tested.
 - A move can't be canceled on its target, or once it has been handed over.
-- Mounting a volume never writes to its disk.
-- The write that saves a change is of one sector, with a flush before it and another after.
+
+**The copy.** A move lists its work in units, one for each name and one for each sector.
+- The copy starts at the list's first unit, and `complete` is saved only at its last. Each batch
+  saves the edits for exactly the units that it moves past, with the new position, and gives each
+  file the bytes that were read for it. That the list describes the folder, and is the same when a
+  move resumes, is only tested.
+- A batch starts at the saved position, has at most `batch_sectors` units, and reads at most that
+  many sectors from the source.
+
+**A volume alone**
+- No method of `Volume` but `mount` changes or deletes a file, folder or link that's out of reach
+  of the visible folders, or makes one reachable. That a move's hidden folder is out of their reach
+  is only tested, and so is that its sectors aren't given to another file.
+- None but `mount` and `cancel_move` changes an intent record. Mounting never writes to the disk.
+- A file that a move splits is within their reach, so it's held. Every such file that was found is
+  in the source's record, no step drops one while that record lasts, and `write_file` won't rewrite
+  one. Finding them is only tested.
+
+**Saving**
+- A change that's saved ends with a write of one sector, with a flush before it and another after.
 
 ## What's only tested
 - That the files on the disks really are as the records say, that the journal reads back what it
-  saved, and that recovery comes to an end. The tests unplug each volume at every operation of a
-  move, and again at every operation of its recovery. They also run overlapping moves among three
-  volumes at random.
-- That links survive, that resuming copies at most one batch again, that a folder can't be changed
-  while it's being copied, and that a move gives back the space that it used.
+  saved, and that recovery finds every unfinished move. The tests unplug each volume at every
+  operation of a move, and again at every operation of its recovery. They also run overlapping moves
+  at random, and safemove.tests audits both volumes after each call.
+- That a valid call is accepted, since refusing every call would meet most of the claims.
+- That links survive, that a folder can't be changed while it's being copied, and that a move gives
+  back its sectors and its room in the catalog.
+- That a move leaves the hidden folders of other moves alone.
+- That each interruption loses at most one batch of work, for folders of names, of contents and of
+  both, with up to 40 interruptions in a row.
 
 Indexes and sums that the compiler can't prove safe are checked at run time. So is the rule that
-recovery never retreats after the decisive write.
+the steps after the decisive write are never refused: recovery would panic there, and not retreat.
