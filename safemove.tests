@@ -131,6 +131,7 @@ fn Day.start_move(edit self, index: Size) {
       return
     }
 
+    target.mount()  // It may still be set to unplug, and the check has to read it.
     expect source.slot(from).node is none and papers_at(edit target, to) == papers
   })
 }
