@@ -195,7 +195,12 @@ pub fn Store.forget(edit self, id: MoveId, take draft: Draft = Draft.new()) {
 }
 
 fn Store.save(edit self, record: Record) {
-  claim if record.move is none { identical(@intents, old @intents) }
+  claim @id == old @id
+  claim if fails Refusal(_) {
+    identical(self, old self)
+  } else {
+    @has_intents_after(record, old self) and keeps_what_it_avoids(record.edits, old @tree, @tree)
+  }
 
   // A change that succeeds has made its deciding write, and no write comes after that one.
   claim if succeeds { journal.write_deciding_sector returned _ }
@@ -213,9 +218,14 @@ fn Store.save(edit self, record: Record) {
   }
 }
 
+spec fn Store.has_intents_after(self, record: Record, was: Store) -> Bool {
+  move = record.move else return identical(@intents, was.intents)
+  @changed_only(was, move.id) and identical(@intents.get(move.id), move.intent)
+}
+
 fn Store.apply(edit self, record: Record) {
   claim keeps_what_it_avoids(record.edits, old @tree, @tree)
-  claim if record.move is none { identical(@intents, old @intents) }
+  claim @has_intents_after(record, old self)
 
   for change in record.edits {
     invariant keeps_what_it_avoids(record.edits, old @tree, @tree)
