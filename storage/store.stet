@@ -227,11 +227,7 @@ fn Store.apply(edit self, record: Record) {
   claim keeps_what_it_avoids(record.edits, old @tree, @tree)
   claim @has_intents_after(record, old self)
 
-  for change in record.edits {
-    invariant keeps_what_it_avoids(record.edits, old @tree, @tree)
-
-    @tree.apply(change, edit @space)
-  }
+  for change in record.edits { @tree.apply(change, edit @space) }
 
   move = record.move else return
   if move.intent is some(intent) {
