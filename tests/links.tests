@@ -146,3 +146,20 @@ test "every symbolic link that led to a file in the folder still does" {
   expect working.size > 50
   for index, contents in working { expect usb.read_file("/x/y/{index}") == contents }
 }
+
+test "links that came in through a shortcut survive, though it's changed before the recovery" {
+  var start = Office.new()
+  start.desk.symlink("scans/jan", "/today")
+  links: List<Text> = ["first", "signed/last"]
+  for link in links { start.desk.symlink("/today/lease", "/scans/jan/{link}") }
+
+  var moments = start.interruptions(:usb, 0)
+  for edit office in moments {
+    office.desk.remove_all("/today")
+    office.desk.symlink("scans/feb", "/today")
+    _ = office.recover()
+    for link in links {
+      expect office.usb.read_file("/archive/2027/{link}") == scan(1, 5000)
+    }
+  }
+}
