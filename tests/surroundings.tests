@@ -1,0 +1,88 @@
+// What arrives is the folder as it was when its move began, whatever happens around it afterwards.
+
+import random { Rng }
+import safemove { Refusal, Unplugged, Volume, move_folder, recover }
+import ./office { Office, look_at }
+
+// /box is the folder that moves.
+const inside: List<Text> = ["/box", "/box/sub"]
+const outside_paths: List<Text> = ["/near", "/way", "/near/way", "/near/page"]
+const starts: List<Text> = ["", "..", "../..", "/box", "/box/sub", "/near/..", "/way", "/near/way"]
+const words: List<Text> = [".", "..", "box", "sub", "way", "0", "page"]
+
+fn any_target(edit rng: Rng) -> Text {
+  var target = copy starts[rng.below(starts.size)]
+  for _ in 0..1 + rng.below(2) { target.add("/{words[rng.below(words.size)]}") }
+  target
+}
+
+// Makes or removes something that the folder's links may pass through, or that shares its contents.
+fn change_outside(edit desk: Volume, edit rng: Rng) {
+  path = outside_paths[rng.below(outside_paths.size)]
+  match rng.below(7) {
+    0 | 1 => desk.remove_all(path)
+    2 => desk.make_folder(path)
+    3 => desk.symlink(any_target(edit rng), path)
+    4 => desk.symlink(inside[rng.below(inside.size)], path)
+    5 => desk.hard_link("/box/shared", path)
+    else => desk.write_file(path, "outside")
+  }
+}
+
+fn rearrange(edit desk: Volume, edit rng: Rng) {
+  for _ in 0..8 {
+    change_outside(edit desk, edit rng) catch Refusal(_) {}
+  }
+}
+
+// Returns the paths of the folder's links, from its top.
+fn fill(edit desk: Volume, edit rng: Rng) -> List<Text> {
+  var links = List<Text>()
+  for folder in inside {
+    desk.make_folder(folder)
+    desk.write_file("{folder}/page", "the page in {folder}")
+    for index in 0..10 {
+      desk.symlink(any_target(edit rng), "{folder}/{index}")
+      links.push("{folder}/{index}".trim_prefix("/box"))
+    }
+  }
+
+  desk.write_file("/box/shared", "may be split")
+  links
+}
+
+fn move_box(edit office: Office) {
+  move_folder(edit office.desk, "/box", edit office.usb, "/shelf/crate", 3, :split)
+}
+
+test "nothing that's done around an interrupted move changes what arrives" (seed: Int) {
+  set_time_limit(120s)
+
+  var rng = random.new(seed)
+  var office = Office { desk: Volume.format(4096, 6000), usb: Volume.format(4096, 6000) }
+  office.usb.make_folder("/shelf")
+  links = fill(edit office.desk, edit rng)
+  rearrange(edit office.desk, edit rng)
+  var start = copy office.desk, undisturbed = copy office
+  move_box(edit undisturbed)
+
+  var is_cut_short = office.interrupt(:usb, rng.below(12), seed, move_box)
+  while is_cut_short {
+    rearrange(edit office.desk, edit rng)
+    is_cut_short = office.interrupt(:usb, rng.below(12), seed, (edit both) => {
+      _ = recover(edit both.desk, edit both.usb, 3)
+    })
+  }
+
+  expect look_at(edit office.usb, "/shelf/crate") == look_at(edit undisturbed.usb, "/shelf/crate")
+
+  // The two moves could be wrong in the same way, so this also asks where the links led at first.
+  for link in links {
+    for path in [link, "{link}/page"] {
+      contents = start.read_file("/box{path}") catch Refusal(_) { continue }
+      if contents.starts_with("the page in /box") {
+        expect office.usb.read_file("/shelf/crate{path}") == contents
+      }
+    }
+  }
+}
