@@ -35,10 +35,12 @@
   source has deleted its original or the move is canceled. Those names can still be removed.
 - A symbolic link that leads out of the folder, or into it from outside, is left as it is, so it may
   dangle after the move.
-- A symbolic link that has to be rewritten becomes an absolute one.
+- A symbolic link that has to be rewritten becomes an absolute one. It leads where it did when the
+  move began, even if a link or a folder that it passed through outside has changed since.
 - The target doesn't set room aside. If it's filled while a move is interrupted, the move retreats.
-- A folder can be moved off a volume that's full, and a full catalog can't stop a move whose copy is
-  complete.
+- A folder can be moved off a volume that's full, since its offers have a second `catalog_capacity`
+  to themselves. An offer takes room for its paths, its split files and the links that it rewrites.
+- A full catalog can't stop a move whose copy is complete.
 - Copying a `Volume` value is like taking an image of its disk, and the copy has the same identity.
   If an out-of-date copy's records contradict the other volume's, recovery reports `mismatched` and
   changes nothing.

@@ -47,7 +47,7 @@ link outside the folder stops the move, unless you pass `outside_links: :split`.
 ## How a move works
 | Step | Volume | What it saves, in one write |
 |-|-|-|
-| 1 | source | Its intent. The folder stays visible, but can't be changed. |
+| 1 | source | Its intent, with the links to rewrite. The folder stays visible, but can't be changed. |
 | 2 | target | Its intent, and an empty folder under a hidden name. |
 | 3 | target | A batch of up to 128 sectors and names, and how far the copy has come. This repeats. |
 | 4 | source | **The decisive write:** the folder is the target's, and the original is hidden. |

@@ -93,7 +93,8 @@ pub fn move_folder(
   }
 
   linked_outside = Set.of(to_split.map(((file, _)) => file))
-  source.store.record(Intent { terms, phase: :offered, linked_outside })
+  inward_links = links.coming_in(source.store.tree, folder)
+  source.store.record(Intent { terms, phase: :offered, linked_outside, inward_links })
   match mover.settle(edit source.store, edit target.store, terms, batch_sectors) {
     :moved => {}
     :retreated(some(reason)) => fail reason

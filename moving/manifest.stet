@@ -3,11 +3,12 @@
 // The work is counted in units, one for each name and one for each sector of contents. So a single
 // number says how far a copy has come, and a batch is a range of units. The folder can't change
 // while it's offered, so its manifest is worked out again when a move resumes, and never saved.
+// What's outside the folder can change, so the manifest may only learn of that from the offer.
 
 import ../storage/disk { sector_size, sectors_for }
-import ../storage/route { Route, each_under }
+import ../storage/intent { Intent }
+import ../storage/route { Route, each_under, path_of }
 import ../storage/tree { Contents, Edit, NodeId, Tree }
-import ./links { retarget }
 
 // Bytes to read from the source, starting at a sector, and append to a file on the target.
 pub data Run { file: NodeId, sector: Size, size: Size }
@@ -42,7 +43,7 @@ spec fn has_no_gaps(items: [Item]) -> Bool {
   every i in 1..items.size { items[i].start == items[i - 1].end }
 }
 
-pub fn Manifest.of(tree: Tree, folder: Route, to: [Text], first_node: NodeId) -> Manifest {
+pub fn Manifest.of(tree: Tree, folder: Route, offer: Intent, first_node: NodeId) -> Manifest {
   var manifest = Manifest { first_node, end_node: first_node + 1 }
   var copies = Map.of_pairs([(folder.node(), first_node)])
   each_under(tree, folder, found => {
@@ -61,7 +62,8 @@ pub fn Manifest.of(tree: Tree, folder: Route, to: [Text], first_node: NodeId) ->
     match node.body {
       :folder(_) => manifest.add(1, :new_node(:new_folder(id), link))
       :symlink(target) => {
-        moved_target = retarget(tree, found, target, folder, to)
+        way = offer.inward_links.ways.get(found.node())
+        moved_target = way.map(rest => path_of(offer.terms.to) + rest) else target
         manifest.add(1, :new_node(:new_symlink(id, moved_target), link))
       }
       :file(contents) => {

@@ -1,3 +1,5 @@
+import uuid
+import ../storage/intent { Terms }
 import ../storage/route { resolve }
 import ../storage/space { Extent, FreeSpace }
 import ../storage/tree { root }
@@ -11,7 +13,10 @@ fn sample() -> Manifest {
   tree.apply(:new_file(11), edit space)
   tree.apply(:append(11, Contents { size: 1100, extents }), edit space)
   for name in ["b", "a"] { tree.apply(:link(10, name, 11), edit space) }
-  Manifest.of(tree, resolve(tree, "/scans"), ["archive"], 50)
+
+  id = uuid.max_value
+  terms = Terms { id, source: id, target: id, from: ["scans"], to: ["archive"] }
+  Manifest.of(tree, resolve(tree, "/scans"), Intent { terms, phase: :offered }, 50)
 }
 
 test "a file with two names is copied once" {

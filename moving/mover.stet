@@ -207,10 +207,11 @@ fn take_step(
 
 // Returns none if the move is past copying.
 fn manifest_for(source: Store, target: Store, terms: Terms) -> Manifest? {
-  if source.phase_of(terms.id) != :offered { return none }
+  offer = try source.intents.get(terms.id)
+  if offer.phase != :offered { return none }
   folder = held_slot(source, terms.from).route() else panic("an offered folder can't be removed")
   first_node = target.intents.get(terms.id)?.progress.first_node else target.tree.next_id
-  Manifest.of(source.tree, folder, terms.to, first_node)
+  Manifest.of(source.tree, folder, offer, first_node)
 }
 
 // Records the move on the target, and starts the hidden copy. Anything may have happened there

@@ -31,6 +31,18 @@ pub data Progress {
   copied: Size = 0,        // A position in the folder's manifest.
 }
 
+// The symbolic links in a folder that lead into it from outside. Each has the text that goes after
+// the folder's new path to make its new target, such as "/signed/order".
+pub data InwardLinks {
+  ways: Map<NodeId, Text> = Map(),
+  weight: Size = 0,  // This is kept as a total, since every change to the volume asks for it.
+}
+
+pub fn InwardLinks.add(edit self, link: NodeId, take way: Text) {
+  @weight += name_weight(way)
+  @ways[link] = way
+}
+
 pub data Intent {
   terms: Terms,
   phase: Phase,
@@ -38,6 +50,8 @@ pub data Intent {
   // The original's files that have hard links outside it. They're held under those names too, until
   // the original is deleted or the move is withdrawn.
   linked_outside: Set<NodeId> = Set(),
+  // Only an offer has these. They're as they were when it was made.
+  inward_links: InwardLinks = InwardLinks {},
 }
 
 // The folder's name in the hidden root of either volume.
@@ -68,5 +82,5 @@ pub fn Intent.weight(self) -> Size {
   }
 
   paths = (@terms.from + @terms.to).sum(name => name_weight(name))
-  fixed_weight + paths + id_weight * @linked_outside.size + name_to_come
+  fixed_weight + paths + id_weight * @linked_outside.size + @inward_links.weight + name_to_come
 }

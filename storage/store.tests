@@ -97,7 +97,11 @@ fn intent_for(name: Str, phase: Phase) -> Intent {
 test "an intent record is no larger than its weight" (name: Text, phase: Phase, large: Huge) {
   var store = small_store(), intent = intent_for(name, phase)
   intent.progress = Progress { first_node: large, copied: large }
-  for index in 0..name.size { intent.linked_outside.add(large + index) }
+  for index in 0..name.size {
+    intent.linked_outside.add(large + index)
+    intent.inward_links.add(large + index, name)
+  }
+
   size_before = bytes.encode(store.snapshot()).size
   store.intents[intent.terms.id] = intent
   expect bytes.encode(store.snapshot()).size - size_before <= intent.weight()

@@ -120,6 +120,22 @@ test "a folder can be moved off a volume that's completely full" {
   expect look_at(edit usb, "/a") == original and desk.free_bytes() == 2048
 }
 
+test "a folder of links that have to be rewritten can be moved off a full volume" {
+  var desk = Volume.format(512, 8000), usb = Volume.format(512, 100_000), count = 0
+  page = "p".repeat(each(1, 255))
+  to = "/{"long name ".repeat(20)}"
+  desk.make_folder("/a")
+  desk.write_file("/a/{page}", "signed")
+  loop {
+    desk.symlink("/a/{page}", "/a/{count}") catch :catalog_full { break }
+    count += 1
+  }
+
+  move_folder(edit desk, "/a", edit usb, to)
+  expect count > 10
+  for index in 0..count { expect usb.read_file("{to}/{index}") == "signed".bytes }
+}
+
 test "moves that pile up are refused before their records outgrow the catalog" {
   var desk = Volume.format(0, 1024), usb = Volume.format(0), started = 0
   for index in 0..8 { desk.make_folder("/{index}") }
