@@ -134,3 +134,11 @@ test "while the folder is visible on neither volume, each can read all of it alo
   volume.symlink("{hidden}/lease", "/way in")
   expect volume.write_file("/way in", "") fails :missing(_)
 }
+
+test "a slash after the hidden prefix doesn't lead to the visible files" {
+  var desk = Office.new().stopped_at(:handed_over, :complete).desk
+  id = desk.pending_moves()[0].id
+  expect desk.list("hidden:/").map(entry => entry.name) == ["{id}"]
+  expect desk.read_file("hidden:/{id}/lease") == scan(1, 5000)
+  expect desk.read_file("hidden:/other") fails :missing(_)
+}
