@@ -1,6 +1,6 @@
 // Rule 3: whatever is done with one volume alone, what it keeps for a move stays as it was.
 
-import safemove { PendingMove, Phase, Volume, move_folder }
+import safemove { PendingMove, Phase, Refusal, Volume, move_folder }
 import ./office { Office, Seen, capacity, look_at, scan }
 
 // Each pair of phases in which a volume keeps something hidden.
@@ -100,4 +100,29 @@ test "a volume reports where each phase keeps its hidden folder" {
   move = volume.pending_moves()[0]
   expect move.from == "/scans/jan" and move.to == "/archive/2027"
   expect volume.list("hidden:").map(entry => "hidden:{entry.name}").first() == move.hidden_path
+}
+
+// Returns the file or the names at a path, or none if it's refused.
+fn found_at(edit volume: Volume, path: Str) -> List<u8>? {
+  volume.read_file(path) catch Refusal(_) {
+    entries = volume.list(path) catch Refusal(_) { return none }
+    concat([entries.map(entry => entry.name).join("/")])
+  }
+}
+
+test "a hidden path reads as it would on a volume that had nothing but the hidden folders" {
+  var office = Office.new().stopped_at(:handed_over, :complete), twin = Volume.format(capacity)
+  var whole = Office.new()
+  id = office.desk.pending_moves()[0].id
+  move_folder(edit whole.desk, "/scans/jan", edit twin, "/{id}")
+
+  words: List<Text> = ["", ".", "..", "{id}", "signed", "lease", "latest", "other"]
+  var volume = each(office.desk, office.usb), paths = copy words
+  for _ in 0..3 {
+    paths = words + paths.flat_map(path => words.map(word => "{path}/{word}"))
+  }
+
+  for path in paths {
+    expect found_at(edit volume, "hidden:{path}") == found_at(edit twin, "/{path}")
+  }
 }
