@@ -55,7 +55,7 @@ pub fn resolve(tree: Tree, path: Str) -> Route {
 pub fn resolve_to_read(tree: Tree, path: Str) -> Route {
   hidden_path = path.strip_prefix(hidden_prefix) else return resolve(tree, path)
   var route = Route.at(hidden_root)
-  route.follow(tree, hidden_path)
+  route.follow(tree, "./{hidden_path}")  // A slash at the start would lead to the visible root.
   route
 }
 
