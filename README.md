@@ -79,7 +79,9 @@ that a mounted volume has in memory. That it's the same after the next mount is 
 - A move that has a record is reported as `moved` only if the target has shown its copy, and as
   `retreated` only if the source never handed over. Neither leaves a record. It's `mismatched`
   exactly when the records contradict each other, and then neither volume is touched.
-- `move_folder` succeeds only if the folder was `moved`. After a `Refusal`, it hasn't handed over.
+- `move_folder` succeeds only if the target has shown its copy. After a `Refusal`, the source hasn't
+  handed over.
+- `recover` settles a move only between the two volumes that its record names.
 - Settling a move takes a bounded number of steps. That each step ends is only tested.
 - A move can't be canceled on its target, or once it has been handed over.
 

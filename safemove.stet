@@ -62,6 +62,7 @@ pub fn move_folder(
   outside_links: OutsideLinks = :refuse,
 ) fails Unplugged | Refusal uses Random {
   claim succeeds == (mover.settle returned :moved)
+  claim if succeeds { mover.publish returned _ }
   claim if fails Refusal(_) {
     mover.hand_over never returned _ and mover.publish never called
   }
@@ -109,8 +110,9 @@ pub fn recover(
   edit other: Volume,
   batch_sectors: BatchSectors = default_batch_sectors,
 ) -> List<Recovered> fails Unplugged | Refusal {
-  // A move is settled in its own direction, and reported as it was settled.
-  claim before mover.settle(source, _, terms, _) { source.id == terms.source }
+  // A move is settled between its own two volumes, in its own direction, and reported as it was
+  // settled.
+  claim before mover.settle(source, target, terms, _) { terms.runs_between(source.id, target.id) }
   claim if succeeds {
     every move in result { was_settled_as(move) }
   }
@@ -181,15 +183,19 @@ spec fn was_settled_as(move: Recovered) -> Bool {
 
 // Moves that have been decided come first, since they free space that the others may need.
 fn moves_between(one: Store, other: Store) -> List<Terms> {
-  claim every terms in result { terms.source == one.id or terms.source == other.id }
+  claim every terms in result {
+    terms.runs_between(one.id, other.id) or terms.runs_between(other.id, one.id)
+  }
 
-  pair = [one.id, other.id]
+  directions = [(one.id, other.id), (other.id, one.id)]
   var moves = Map<MoveId, Terms>()
   for pending in one.intents.values() + other.intents.values() {
-    invariant every _, known in moves { known.source == one.id or known.source == other.id }
+    invariant every _, known in moves {
+      known.runs_between(one.id, other.id) or known.runs_between(other.id, one.id)
+    }
 
     terms = pending.terms
-    if pair.has(terms.source) and pair.has(terms.target) { moves[terms.id] = terms }
+    if directions.has((terms.source, terms.target)) { moves[terms.id] = terms }
   }
 
   moves.values()

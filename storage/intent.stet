@@ -54,6 +54,10 @@ pub data Intent {
   inward_links: InwardLinks = InwardLinks {},
 }
 
+pub spec fn Terms.runs_between(self, source: Uuid, target: Uuid) -> Bool {
+  @source == source and @target == target
+}
+
 // The folder's name in the hidden root of either volume.
 pub fn Terms.hidden_name(self) -> Text { "{@id}" }
 
