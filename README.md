@@ -61,8 +61,8 @@ canceled, or the target has lost the room or the place for it. After step 4 it c
 The disks lose or garble any sectors that weren't flushed when they're unplugged. They keep what was
 flushed, so wear and bit rot aren't simulated, and files' contents have no checksums.
 
-bench/main.stet times moves that are unplugged once. A gigabyte in 10,000 scans took about 1.4
-seconds, and 500,000 small files about 0.8.
+bench/main.stet times moves that are unplugged once. A gigabyte in 10,000 scans takes about a
+second, and so do 500,000 small files.
 
 ## What's proved
 A claim about a call's result doesn't cover a call that panics. The claims are about the catalog
@@ -99,8 +99,8 @@ that a mounted volume has in memory. That it's the same after the next mount is 
   is only tested, and so is that its sectors aren't given to another file.
 - None but `mount` and `cancel_move` changes an intent record. Mounting never writes to the disk.
 - A file that a move splits is within their reach, so it's held. Every such file that was found is
-  in the source's record, no step drops one while that record lasts, and `write_file` won't rewrite
-  one. Finding them is only tested.
+  in the source's record until the original is deleted or the move is called off, and `write_file`
+  won't rewrite one. Finding them is only tested.
 
 **Saving**
 - A change that's saved ends with a write of one sector, with a flush before it and another after.
@@ -111,8 +111,9 @@ that a mounted volume has in memory. That it's the same after the next mount is 
   operation of a move, and again at every operation of its recovery. They also run overlapping moves
   at random, and safemove.tests audits both volumes after each call.
 - That a valid call is accepted, since refusing every call would meet most of the claims.
-- That links survive, that a folder can't be changed while it's being copied, and that a move gives
-  back its sectors and its room in the catalog.
+- That links survive, whatever changes around the folder while its move is interrupted.
+- That a folder can't be changed while it's being copied, and that a move gives back its sectors and
+  its room in the catalog.
 - That a move leaves the hidden folders of other moves alone.
 - That each interruption loses at most one batch of work, for folders of names, of contents and of
   both, with up to 40 interruptions in a row.
