@@ -1,30 +1,14 @@
 # Notes
 
 ## Open questions
-- **What about a file with one hard link inside the folder and another outside?** SPEC.md says that
-  files that shared contents still share them, but two volumes can't share. So such a move is
-  refused, unless the caller asks to split the file in two.
-- **How small is "one small batch"?** It's 128 sectors, or 64 KiB, unless the caller says otherwise.
-  A name or a symbolic link counts as one sector however long it is, so a batch of very long ones is
-  larger than that: 516 KiB for links of 4 KiB. Saving a batch may also rewrite the target's
-  catalog, which isn't counted, and is 6 MB for 200,000 files. Both could be counted, at the cost of
-  batches that vary in length and a catalog that's saved in pieces.
-- **When should recovery retreat?** SPEC.md asks for resuming too, so a move finishes if it can. It
-  retreats only if it was canceled, or the target can't take the folder when its turn comes.
-- **Should one move wait for another to make room?** It doesn't. Of the moves that are still being
-  copied, those recorded on `recover`'s first volume go first. So a move onto a full disk may retreat
-  just before a move off it frees the room, and finish if the arguments are swapped. The alternative
-  is to try a refused move again after the others.
-- **Should an outcome be kept until it has been reported?** It isn't. If `recover` is unplugged, the
-  next call doesn't list the moves that the first one ended, even those that retreated. So an empty
-  report doesn't mean that a folder moved: look for it. The alternative is a record that stays until
-  the caller clears it.
-- **What if the other volume is gone for good?** Rule 3 forbids guessing, so the hidden data keeps its
-  space and can be read, but nothing deletes it. A source that hasn't handed over can cancel. On one
-  that has, a split file stays held, so to change it, remove its outside name and write it again. A
-  target that hasn't shown its copy holds the destination and the folders above it for good. The same
-  goes for a `mismatched` move. The alternative is a call that gives up a move on one volume's word,
-  which could lose the folder or show it twice.
+- **What if a job is recorded, and the target's catalog then fills up in the same call?** Only the
+  room for contents is checked first. So the job retreats and leaves its receipt, and `move_folders`
+  fails with the reason, as `move_folder` does. The alternative is to return the id, which a caller
+  could take for success.
+- **How long a list can leave a full volume?** One whose paths fit in the second `catalog_capacity`,
+  since even a retreat needs its receipt. At worst, the catalog is full of empty folders and the job
+  takes them all. Then a folder's two paths can have about 50 bytes between them beyond its own
+  name. A job that needs more is refused with `catalog_full`, and has to be given in parts.
 
 ## Rules that must always hold
 1. Unplugging either volume, at any moment, never loses a file.
@@ -34,9 +18,33 @@
 4. Files that shared contents through hard links still share them after the move, and symbolic links
    within the folder still lead to the same files.
 5. Resuming a move copies at most one small batch again.
-6. Once a move has finished or retreated, it takes up no space but the folder's own.
+6. Once a move has finished or retreated, it takes up no space but the folder's own. A job also
+   takes the room of its receipt, until that's cleared.
+7. A job's folders all move or all stay.
+8. Links between a job's folders survive as links within one folder do.
+9. Once a job is recorded, its source tells me truly what became of it, until I clear the receipt.
+   It shows the job either as unfinished or with one receipt, whatever is unplugged.
+
+Rules 1 to 5 hold for a job as if its folders were one.
 
 ## Other rules that a user would notice
+- A file with hard links both inside and outside the folder gets the move refused, unless the caller
+  asks to split it in two.
+- A batch is 128 sectors, or 64 KiB, unless the caller says otherwise. A name or a symbolic link
+  counts as one sector however long it is, so a batch of links of 4 KiB is 516 KiB. Saving a batch
+  may also rewrite the target's catalog, which isn't counted, and is 6 MB for 200,000 files.
+- Recovery finishes a move if it can. It retreats only if the move was canceled, or the target can't
+  take the folder when its turn comes.
+- One move doesn't wait for another to make room. Of those that are still being copied, the ones
+  recorded on `recover`'s first volume go first. So a move onto a full disk may retreat just before
+  a move off it frees the room, and finish if the arguments are swapped.
+- If `recover` is unplugged, the next call doesn't list the moves that the first one ended, even
+  those that retreated. So an empty report doesn't mean that a folder moved. Look for it, or for a
+  job, read its receipt. A single move leaves none.
+- If the other volume is gone for good, or a move is `mismatched`, the hidden data keeps its space
+  and can be read, but nothing deletes it. A source that hasn't handed over can cancel. On one that
+  has, a split file stays held, so to change it, remove its outside name and write it again. A
+  target that hasn't shown its copy holds the destination and the folders above it for good.
 - Between the decisive write and the target's next one, the folder is visible on neither volume.
 - If the source is unplugged before its intent is saved, the move never began, and recovery reports
   nothing. Call `move_folder` again.
@@ -61,3 +69,21 @@
   changes nothing.
 - A slash after a name that's being made or removed is ignored, even if the name is a file's.
 - A path follows at most 40 symbolic links, as on Linux. Names are compared byte for byte.
+
+### Jobs
+The rules above hold for a job too, with all of its folders as "the folder".
+- A job is refused whole, with nothing changed and no receipt, if its list is empty, if a folder or
+  a destination breaks a rule of a single move, if two folders or two destinations are the same or
+  one is inside the other, or if the contents together don't fit in the target's free space.
+- A destination inside another is refused as `missing`, since the folder above it doesn't exist yet.
+- If the target loses the room or the place for any folder, they all retreat. Canceling the job's id
+  calls off all of it.
+- Recovery and `pending_moves` give an entry for each folder, in the job's order, with the job's id.
+  Those entries and the receipt spell each path directly, with no symbolic links or dots.
+- A job ends on its source when the originals are deleted, or when a retreat has been settled with
+  the target. So a canceled job is unfinished until the volumes meet, and so is a mismatched one.
+- A retreat keeps its first reason. Canceling a job that the target has refused doesn't change it.
+- Receipts are listed in the order that their jobs ended. Clearing an id that has none is refused.
+- Receipts share the offers' second `catalog_capacity`, and a job sets its receipt's room aside as
+  it starts. So they may get a new job or move off that volume refused, but stop nothing else.
+- Many folders cost about what one folder holding them all does.
