@@ -1,4 +1,7 @@
+import codec
+import ../moving/mover
 import ./intent { Progress, Terms }
+import ./route { resolve }
 import ./tree { root }
 
 fn small_store() -> Store { Store.format(uuid.max_value, 4096, 1024) }
@@ -126,4 +129,80 @@ test "an intent record is saved in the same write as its edits" {
     expect store.phase_of(intent.terms.id) == :copying
     store.forget(intent.terms.id, Draft.new([:unlink(root, "scans")]))
   }
+}
+
+// Two disks as the release before jobs left them, in hex, by sector. /a holds a page and a link to
+// "/a/page", and is moving to /b. The offer is in a snapshot, and the first batch is in a record.
+const old_source: List<(Size, Text)> = [
+  (0, "d02fcbc3931d78180000000000000000080000000000000005"),
+  (
+    6,
+    """
+      ee90dfed368649170500000000000000170100000000000084a42e5e59d85d12de62621f074ea6c633af9fa3
+      1f0087cd9265373f88857d744e85328e56d278e882302519ce6204452f70616765181982d16a6d7e00006085
+      610ab8151732d85d28ba614162614161621f2042626467fea6101fb539484fc461a9a8621f074ea6c633af9f
+      a31f0087cd9265373f88621f0942f90f70a839a01ffff753579360dea3c0c1f6830b3c14c119ce066c008224
+      73dfa200c1b36c64416102456c617465720501822473dfa200c1b36c6002822473dfa201c1b36c6444706167
+      6503437365650403822473dfa201c1a9fd82805bfcfaa102241ff4610c0b0604822473dfa201c13543472f61
+      2f7061676505822473dfa201c1b36c60193802621f2042626467fea6101fb539484fc461a9a802
+      """,
+  ),
+  (11, "7369676e6564"),
+]
+
+const old_target: List<(Size, Text)> = [
+  (0, "d02fcbc3931d78180000000000000000080000000000000005"),
+  (
+    1,
+    """
+      6fe5551bb5647fdc00000000000000003f0000000000000084a42e5e59d85d12de60830b3c14c119ce026400
+      822473dfa200c1b36c6001822473dfa200c1b36c6018c0621f0942f90f70a839a01ffff753579360dea302
+      """,
+  ),
+  (
+    2,
+    """
+      48e16e4c74f689110100000000000000b800000000000000825f18333d82d85da97e621f074ea6c633af9fa3
+      1f0087cd9265373f88857d744e85328e56d278e882302519ce600082d16a6d7e00026085610ab8151732d85d
+      28ba614162614161621f2042626467fea6101fb539484fc461a9a8621f074ea6c633af9fa31f0087cd926537
+      3f88621f0942f90f70a839a01ffff753579360dea3c00fb963c1381702c3b20b01582461333966616633332d
+      633661362d346530372d383833662d33373635393263643837303002c1006405
+      """,
+  ),
+  (
+    3,
+    """
+      3297d46aee991dc70200000000000000a500000000000000825f18333d82d85da97e621f074ea6c633af9fa3
+      1f0087cd9265373f88857d744e85328e56d278e882302519ce600082d16a6d7e02026085610ab8151732d85d
+      28ba614162614161621f2042626467fea6101fb539484fc461a9a8621f074ea6c633af9fa31f0087cd926537
+      3f88621f0942f90f70a839a01ffff753579360dea3c00fb963c193fc03c3b20b02447061676503c278840382
+      805bfcfaa102241ff4610c0b06
+      """,
+  ),
+  (11, "7369676e6564"),
+]
+
+fn mounted(sectors: [(Size, Text)]) -> Store {
+  var store = small_store()
+  store.disk = Disk.new(13)
+  for (sector, hex) in sectors {
+    store.disk.write(sector, codec.from_hex(hex.replace("\n", "")) else panic("it's hex"))
+  }
+
+  store.disk.flush()
+  store.mount()
+  store
+}
+
+test "a move that the release before jobs began can be finished" {
+  var source = mounted(old_source), target = mounted(old_target)
+  terms = source.intents.values()[0].terms
+  expect target.intents[terms.id].progress.copied == 2
+  expect mover.settle(edit source, edit target, terms, 2) == :moved
+
+  source.mount()
+  target.mount()
+  :file(page) = target.tree.node(resolve(target.tree, "/b/see").node()).body else panic("a file")
+  expect target.read(page) == "signed".bytes
+  expect source.tree.child(root, "a") is none and source.free_sectors() == 2
 }
