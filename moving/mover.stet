@@ -163,10 +163,9 @@ fn take_step(
 
   // A copy starts from the manifest's first unit, and is only complete at its last.
   claim if was.target is none { copied(target, terms.id) == 0 }
-  claim before Store.record(_, saved, _) {
-    if saved.phase == :complete {
-      manifest is some(work) and saved.progress.copied == work.units
-    }
+  claim before Store.record(_, saved, _) { saved.phase != :complete }
+  claim before Store.advance(_, _, phase, saved, _) {
+    if phase == :complete { manifest is some(work) and saved.copied == work.units }
   }
 
   // A step that succeeds has brought the end nearer.
@@ -243,15 +242,16 @@ fn copy_batch(
 
   // The position only moves past units whose tasks are saved with it, and `complete` is only saved
   // at the end of the manifest.
-  claim before Store.record(_, saved, draft) {
+  claim Store.record never called
+  claim before Store.advance(_, _, _, saved, draft) {
     any Manifest.tasks(_, from, to) returned tasks {
-      from == start and to == saved.progress.copied and does_all(draft.edits, tasks)
+      from == start and to == saved.copied and does_all(draft.edits, tasks)
     }
   }
 
-  claim before Store.record(_, saved, _) {
-    saved.progress.copied == min(start + batch, manifest.units)
-      and (saved.phase == :complete) == (saved.progress.copied == manifest.units)
+  claim before Store.advance(_, _, saved_phase, saved, _) {
+    saved.copied == min(start + batch, manifest.units)
+      and (saved_phase == :complete) == (saved.copied == manifest.units)
   }
 
   claim if succeeds {
@@ -273,7 +273,7 @@ fn copy_batch(
   draft = draft_of(edit source, edit target, manifest.tasks(progress.copied, end))
   progress.copied = end
   phase: Phase = if end == manifest.units { :complete } else { :copying }
-  target.record(Intent { terms, phase, progress }, draft)
+  target.advance(terms.id, phase, progress, draft)
 }
 
 // Copies the tasks' contents to the target's free sectors, and returns the edits that will use

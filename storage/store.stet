@@ -6,7 +6,7 @@
 import bytes { Bytes }
 import uuid { Uuid }
 import ./disk { Disk, Traffic, Unplugged, sector_size, sectors_for }
-import ./intent { Intent, MoveId, Phase }
+import ./intent { Intent, MoveId, Phase, Progress }
 import ./journal { Journal }
 import ./refusal { Refusal }
 import ./route { Route, path_of }
@@ -19,11 +19,31 @@ pub type CatalogCapacity = Size where it >= 1024
 data Snapshot { id: Uuid, data_sectors: Size, tree: Tree, intents: Map<MoveId, Intent> }
 Snapshot is Bytes
 
+// What a write does to the records of moves.
+type MoveChange =
+  | nothing
+  | put(Intent)
+  | advance(MoveId, Phase, Progress)  // This leaves out the terms, which can be long.
+  | forget(MoveId)
+
+data Record { edits: List<Edit>, move: MoveChange = :nothing }
+
+Record is Bytes {
+  is_saved = true
+  version = 2
+
+  fn upgrade(take old: RecordV1) -> Record {
+    saved = old.move else return Record { edits: old.edits }
+    move = saved.intent.map(intent => MoveChange.put(intent)) else MoveChange.forget(saved.id)
+    Record { edits: old.edits, move }
+  }
+}
+
+data RecordV1 { edits: List<Edit>, move: IntentChange? = none }
+RecordV1 is Bytes
+
 // With no intent, the move is forgotten.
 data IntentChange { id: MoveId, intent: Intent? }
-
-data Record { edits: List<Edit>, move: IntentChange? = none }
-Record is Bytes
 
 // A change that's being put together. Dropping it leaves the store as it was.
 pub type Draft {
@@ -43,6 +63,7 @@ pub type Store {
   pub readonly id: Uuid,
   pub readonly tree: Tree,
   pub readonly intents: Map<MoveId, Intent> = Map(),
+  intents_weight: Size = 0,  // This is kept as a total, since every change asks for it.
 }
 
 pub fn Store.format(id: Uuid, capacity: Size, catalog_capacity: CatalogCapacity) -> Store {
@@ -69,6 +90,7 @@ pub fn Store.mount(edit self) {
   @data_sectors = snapshot.data_sectors
   @tree = snapshot.tree
   @intents = snapshot.intents
+  @intents_weight = @intents.map((_, intent) => intent.weight()).sum()
   @space = empty_space(@journal, @data_sectors)
   @tree.occupy_all(edit @space)
   for record in opened.records {
@@ -183,7 +205,21 @@ pub fn Store.record(edit self, take intent: Intent, take draft: Draft = Draft.ne
     identical(@intents.get(intent.terms.id), some(intent))
   }
 
-  @save(Record { edits: draft.edits, move: IntentChange { id: intent.terms.id, intent } })
+  @save(Record { edits: draft.edits, move: :put(intent) })
+}
+
+// Saves how far a copy has come, in the same write as the draft.
+pub fn Store.advance(edit self, id: MoveId, phase: Phase, progress: Progress, take draft: Draft) {
+  // The record's weight stays the same.
+  require @phase_of(id) == :copying and phase is :copying | :complete
+  claim @changed_only(old self, id)
+  claim if fails Refusal(_) {
+    identical(self, old self)
+  } else {
+    identical(@intents.get(id), some(Intent { ..(old @intents)[id], phase, progress }))
+  }
+
+  @save(Record { edits: draft.edits, move: :advance(id, phase, progress) })
 }
 
 // Removes a move's intent record, in the same write as the draft.
@@ -191,7 +227,7 @@ pub fn Store.forget(edit self, id: MoveId, take draft: Draft = Draft.new()) {
   claim @changed_only(old self, id)
   claim if fails Refusal(_) { identical(self, old self) } else { not @intents.has(id) }
 
-  @save(Record { edits: draft.edits, move: IntentChange { id, intent: none } })
+  @save(Record { edits: draft.edits, move: :forget(id) })
 }
 
 fn Store.save(edit self, record: Record) {
@@ -219,8 +255,15 @@ fn Store.save(edit self, record: Record) {
 }
 
 spec fn Store.has_intents_after(self, record: Record, was: Store) -> Bool {
-  move = record.move else return identical(@intents, was.intents)
-  @changed_only(was, move.id) and identical(@intents.get(move.id), move.intent)
+  match record.move {
+    :nothing => identical(@intents, was.intents)
+    :put(intent) =>
+      @changed_only(was, intent.terms.id) and identical(@intents.get(intent.terms.id), some(intent))
+    :advance(id, phase, progress) => @changed_only(was, id)
+      and was.intents.get(id) is some(earlier)
+      and identical(@intents.get(id), some(Intent { ..earlier, phase, progress }))
+    :forget(id) => @changed_only(was, id) and not @intents.has(id)
+  }
 }
 
 fn Store.apply(edit self, record: Record) {
@@ -229,32 +272,35 @@ fn Store.apply(edit self, record: Record) {
 
   for change in record.edits { @tree.apply(change, edit @space) }
 
-  move = record.move else return
-  if move.intent is some(intent) {
-    @intents[move.id] = intent
-  } else {
-    _ = @intents.swap_remove(move.id)
+  @intents_weight += @intents_growth(record.move)
+  match record.move {
+    :nothing => {}
+    :put(intent) => @intents[intent.terms.id] = intent
+    :advance(id, phase, progress) => {
+      edit intent = @intents.get(id) else panic("a copy starts with its record")
+      intent.phase = phase
+      intent.progress = progress
+    }
+    :forget(id) => _ = @intents.swap_remove(id)
   }
 }
 
 // Only the offer that starts a move may use the second half of a snapshot's room. That lets folders
 // be moved off a volume whose catalog is full.
 fn Store.has_room_for(self, record: Record) -> Bool {
-  var growth = record.edits.sum(change => Int(change.growth()))
+  growth = record.edits.sum(change => Int(change.growth())) + @intents_growth(record.move)
   var limit = @journal.snapshot_limit() / 2
-  if record.move is some(move) {
-    if @intents.get(move.id) is some(replaced) { growth -= replaced.weight() }
-    if move.intent is some(intent) {
-      growth += intent.weight()
-      if intent.phase == :offered { limit = @journal.snapshot_limit() }
-    }
-  }
+  if record.move is :put(intent) and intent.phase == :offered { limit = @journal.snapshot_limit() }
 
-  growth <= 0 or @weight() + growth <= limit
+  growth <= 0 or @tree.weight + @intents_weight + growth <= limit
 }
 
-fn Store.weight(self) -> Size {
-  @tree.weight + @intents.map((_, intent) => intent.weight()).sum()
+fn Store.intents_growth(self, move: MoveChange) -> Int {
+  match move {
+    :put(intent) => intent.weight() - (@intents.get(intent.terms.id)?.weight() else 0)
+    :forget(id) => -(@intents.get(id)?.weight() else 0)
+    :nothing | :advance(_, _, _) => 0
+  }
 }
 
 fn Store.snapshot(self) -> Snapshot {

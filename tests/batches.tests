@@ -148,3 +148,12 @@ test "a batch is 64 KiB unless the caller says, both in a move and in a recovery
   usb.mount()
   expect amount_on(edit usb).units == 256
 }
+
+test "saving a batch doesn't write the move's paths again" {
+  var office = office_with(:one_file)
+  before = office.usb.traffic().bytes_written
+  move_folder(edit office.desk, "/box", edit office.usb, "/{"x".repeat(5000)}", 1)
+
+  // There are 41 batches, of up to two sectors. The name is saved three times, in ten sectors.
+  expect office.usb.traffic().bytes_written - before <= 512 * (2 * 41 + 3 * 10 + 2)
+}
