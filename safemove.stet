@@ -8,7 +8,7 @@ import uuid
 import ./moving/links
 import ./moving/mover
 import ./storage/disk
-import ./storage/intent { Intent, Terms }
+import ./storage/intent { Intent, Pair, Terms }
 import ./storage/refusal
 import ./storage/route { Slot, hidden_prefix, locate, path_of, resolve, resolve_to_read }
 import ./storage/store { Draft, Store }
@@ -80,7 +80,7 @@ pub fn move_folder(
   folder = origin.route() else panic("the slot has a node")
   if source.kind_of(folder.node()) != :folder { fail Refusal.not_a_folder(from) }
 
-  to_split = links.linked_outside(source.store.tree, folder)
+  to_split = links.linked_outside(source.store.tree, [folder])
   if outside_links == :refuse and to_split.first() is some((_, path)) {
     fail Refusal.linked_outside(path)
   }
@@ -89,12 +89,11 @@ pub fn move_folder(
     id: uuid.v4(Random.bytes(16)),
     source: source.store.id,
     target: target.store.id,
-    from: origin.names(),
-    to: target.free_slot(to).names(),
+    folders: [Pair { from: origin.names(), to: target.free_slot(to).names() }],
   }
 
   linked_outside = Set.of(to_split.map(((file, _)) => file))
-  inward_links = links.coming_in(source.store.tree, folder)
+  inward_links = links.coming_in(source.store.tree, [folder])
   source.store.record(Intent { terms, phase: :offered, linked_outside, inward_links })
   match mover.settle(edit source.store, edit target.store, terms, batch_sectors) {
     :moved => {}
@@ -127,12 +126,14 @@ pub fn recover(
       mover.settle(edit other.store, edit one.store, terms, batch_sectors)
     }
 
-    report.push(Recovered {
-      id: terms.id,
-      from: path_of(terms.from),
-      to: path_of(terms.to),
-      outcome,
-    })
+    for folder in terms.folders {
+      report.push(Recovered {
+        id: terms.id,
+        from: path_of(folder.from),
+        to: path_of(folder.to),
+        outcome,
+      })
+    }
   }
 
   report
@@ -141,16 +142,24 @@ pub fn recover(
 // Returns the moves that are waiting for this volume to meet another.
 pub fn Volume.pending_moves(self) -> List<PendingMove> fails Unplugged {
   @store.check_mounted()
-  @store.intents.map((id, pending) => PendingMove {
-    id,
-    from: path_of(pending.terms.from),
-    to: path_of(pending.terms.to),
-    phase: pending.phase,
-    hidden_path: match pending.phase {
-      :handed_over | :copying | :complete => "{hidden_prefix}{pending.terms.hidden_name()}"
-      :offered | :withdrawn | :published => none
-    },
-  })
+
+  var moves = List<PendingMove>()
+  for id, pending in @store.intents {
+    for index, folder in pending.terms.folders {
+      moves.push(PendingMove {
+        id,
+        from: path_of(folder.from),
+        to: path_of(folder.to),
+        phase: pending.phase,
+        hidden_path: match pending.phase {
+          :handed_over | :copying | :complete => "{hidden_prefix}{pending.terms.hidden_path(index)}"
+          :offered | :withdrawn | :published => none
+        },
+      })
+    }
+  }
+
+  moves
 }
 
 // Calls off a move that hasn't been handed over. The source can do this alone, and the folder can

@@ -1,13 +1,13 @@
-// Lists the work of copying a folder, in an order that's the same each time.
+// Lists the work of copying a move's folders, in an order that's the same each time.
 //
 // The work is counted in units, one for each name and one for each sector of contents. So a single
-// number says how far a copy has come, and a batch is a range of units. The folder can't change
-// while it's offered, so its manifest is worked out again when a move resumes, and never saved.
-// What's outside the folder can change, so the manifest may only learn of that from the offer.
+// number says how far a copy has come, and a batch is a range of units. The folders can't change
+// while they're offered, so the manifest is worked out again when a move resumes, and never saved.
+// What's outside them can change, so the manifest may only learn of that from the offer.
 
 import ../storage/disk { sector_size, sectors_for }
 import ../storage/intent { Intent }
-import ../storage/route { Route, each_under, path_of }
+import ../storage/route { Route, each_under }
 import ../storage/tree { Contents, Edit, NodeId, Tree }
 
 // Bytes to read from the source, starting at a sector, and append to a file on the target.
@@ -29,8 +29,8 @@ type Item { start: Size, end: Size, task: Task }
 pub type Manifest {
   items: List<Item> = [],
   pub readonly units: Size = 0,
-  pub readonly first_node: NodeId,  // The copy of the folder itself.
-  pub readonly end_node: NodeId,    // The copies of what it holds have the ids between the two.
+  pub readonly first_node: NodeId,  // The copies of the folders themselves come first, in order.
+  pub readonly end_node: NodeId,    // The copies of what they hold have the rest of the ids.
 }
   // Each unit belongs to exactly one item, and the items are in order.
   claim @units == (@items.last()?.end else 0) and (@items.first()?.start else 0) == 0
@@ -43,37 +43,50 @@ spec fn has_no_gaps(items: [Item]) -> Bool {
   every i in 1..items.size { items[i].start == items[i - 1].end }
 }
 
-pub fn Manifest.of(tree: Tree, folder: Route, offer: Intent, first_node: NodeId) -> Manifest {
-  var manifest = Manifest { first_node, end_node: first_node + 1 }
-  var copies = Map.of_pairs([(folder.node(), first_node)])
+pub fn Manifest.of(tree: Tree, folders: [Route], offer: Intent, first_node: NodeId) -> Manifest {
+  var manifest = Manifest { first_node, end_node: first_node + folders.size }
+  var copies = Map<NodeId, NodeId>()
+  for index, folder in folders {
+    copies[folder.node()] = first_node + index
+    manifest.add_folder(tree, folder, offer, edit copies)
+  }
+
+  manifest
+}
+
+// `copies` has the target's id for each folder and shared file that has been listed.
+fn Manifest.add_folder(
+  edit self,
+  tree: Tree,
+  folder: Route,
+  offer: Intent,
+  edit copies: Map<NodeId, NodeId>,
+) {
   each_under(tree, folder, found => {
     depth = found.names.size - 1
     parent = copies.get(found.nodes[depth]) else panic("a folder comes before what it holds")
     if copies.get(found.node()) is some(shared_copy) {
-      manifest.add(1, :hard_link(:link(parent, found.names[depth], shared_copy)))
+      @add(1, :hard_link(:link(parent, found.names[depth], shared_copy)))
       return
     }
 
-    id = manifest.end_node
-    manifest.end_node += 1
+    id = @end_node
+    @end_node += 1
     link = Edit.link(parent, found.names[depth], id)
     node = tree.node(found.node())
     if node.links > 1 or node.body is :folder(_) { copies[found.node()] = id }
     match node.body {
-      :folder(_) => manifest.add(1, :new_node(:new_folder(id), link))
+      :folder(_) => @add(1, :new_node(:new_folder(id), link))
       :symlink(target) => {
-        way = offer.inward_links.ways.get(found.node())
-        moved_target = way.map(rest => path_of(offer.terms.to) + rest) else target
-        manifest.add(1, :new_node(:new_symlink(id, moved_target), link))
+        moved_target = offer.new_target(found.node()) else target
+        @add(1, :new_node(:new_symlink(id, moved_target), link))
       }
       :file(contents) => {
-        manifest.add(1, :new_node(:new_file(id), link))
-        manifest.add_contents(id, contents)
+        @add(1, :new_node(:new_file(id), link))
+        @add_contents(id, contents)
       }
     }
   })
-
-  manifest
 }
 
 // Returns how many sectors the files' contents take.

@@ -1,11 +1,11 @@
 import uuid
-import ../storage/intent { Terms }
+import ../storage/intent { Pair, Terms }
 import ../storage/route { resolve }
 import ../storage/space { Extent, FreeSpace }
 import ../storage/tree { root }
 
 // The folder has one file under two names. Its 1,100 bytes are in sectors 3, 7 and 8.
-fn sample() -> Manifest {
+fn sample_tree() -> Tree {
   extents: List<Extent> = [Extent { start: 3, end: 4 }, Extent { start: 7, end: 9 }]
   var tree = Tree.new(), space = FreeSpace.new(0, 10)
   tree.apply(:new_folder(10), edit space)
@@ -13,11 +13,18 @@ fn sample() -> Manifest {
   tree.apply(:new_file(11), edit space)
   tree.apply(:append(11, Contents { size: 1100, extents }), edit space)
   for name in ["b", "a"] { tree.apply(:link(10, name, 11), edit space) }
-
-  id = uuid.max_value
-  terms = Terms { id, source: id, target: id, from: ["scans"], to: ["archive"] }
-  Manifest.of(tree, resolve(tree, "/scans"), Intent { terms, phase: :offered }, 50)
+  tree
 }
+
+fn manifest_of(tree: Tree, names: [Text]) -> Manifest {
+  id = uuid.max_value
+  folders = names.map(name => Pair { from: [name], to: ["archive", name] })
+  terms = Terms { id, source: id, target: id, folders, is_job: names.size > 1 }
+  routes = names.map(name => resolve(tree, "/{name}"))
+  Manifest.of(tree, routes, Intent { terms, phase: :offered }, 50)
+}
+
+fn sample() -> Manifest { manifest_of(sample_tree(), ["scans"]) }
 
 test "a file with two names is copied once" {
   manifest = sample()
@@ -35,4 +42,16 @@ test "a batch can start and end inside a run of sectors" {
   expect manifest.tasks(2, 3) == [:contents(Run { file: 51, sector: 7, size: 512 })]
   expect manifest.tasks(3, 4) == [:contents(Run { file: 51, sector: 8, size: 76 })]
   expect manifest.tasks(5, 5).is_empty()
+}
+
+test "a file with names in two folders is copied once, and the folders get the first ids" {
+  var tree = sample_tree(), space = FreeSpace.new(0, 0)
+  tree.apply(:new_folder(12), edit space)
+  tree.apply(:link(root, "post", 12), edit space)
+  tree.apply(:link(12, "c", 11), edit space)
+
+  manifest = manifest_of(tree, ["post", "scans"])
+  expect manifest.units == 6 and manifest.sectors() == 3 and manifest.end_node == 53
+  expect manifest.tasks(0, 1) == [:new_node(:new_file(52), :link(50, "c", 52))]
+  expect manifest.tasks(4, 6) == [:hard_link(:link(51, "a", 52)), :hard_link(:link(51, "b", 52))]
 }

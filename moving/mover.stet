@@ -208,23 +208,32 @@ fn take_step(
 fn manifest_for(source: Store, target: Store, terms: Terms) -> Manifest? {
   offer = try source.intents.get(terms.id)
   if offer.phase != :offered { return none }
-  folder = held_slot(source, terms.from).route() else panic("an offered folder can't be removed")
   first_node = target.intents.get(terms.id)?.progress.first_node else target.tree.next_id
-  Manifest.of(source.tree, folder, offer, first_node)
+  manifest_of(source, offer, first_node)
+}
+
+fn manifest_of(source: Store, offer: Intent, first_node: NodeId) -> Manifest {
+  folders = offer.terms.folders.map(folder => {
+    held_slot(source, folder.from).route() else panic("an offered folder can't be removed")
+  })
+
+  Manifest.of(source.tree, folders, offer, first_node)
 }
 
 // Records the move on the target, and starts the hidden copy. Anything may have happened there
 // since the offer was made.
 fn accept(edit target: Store, terms: Terms, manifest: Manifest) {
-  if slot_at(target.tree, terms.to).node is not none { fail Refusal.exists(path_of(terms.to)) }
-  target.check_not_held(terms.to)
+  for folder in terms.folders {
+    if slot_at(target.tree, folder.to).node is not none { fail Refusal.exists(path_of(folder.to)) }
+    target.check_not_held(folder.to)
+  }
+
   if manifest.sectors() > target.free_sectors() { fail Refusal.disk_full }
 
-  draft = Draft.new([
-    :new_folder(manifest.first_node),
-    :link(hidden_root, terms.hidden_name(), manifest.first_node),
-    :reserve_ids_below(manifest.end_node),
-  ])
+  copies = List.filled_by(terms.folders.size, index => NodeId(manifest.first_node + index))
+  create = copies.map(id => Edit.new_folder(id))
+  var draft = Draft.new(create + terms.hide(copies, manifest.end_node))
+  draft.add(:reserve_ids_below(manifest.end_node))
 
   progress = Progress { first_node: manifest.first_node, copied: 0 }
   target.record(Intent { terms, phase: :copying, progress }, draft)
@@ -323,11 +332,11 @@ spec fn does_all(edits: [Edit], tasks: [Task]) -> Bool {
   }
 }
 
-// The decisive write. It hides the original, and records that the folder is the target's.
+// The decisive write. It hides the originals, and records that the folders are the target's.
 fn hand_over(edit source: Store, terms: Terms) {
-  slot = held_slot(source, terms.from)
-  folder = slot.node else panic("an offered folder can't be removed")
-  hide = Draft.new([:link(hidden_root, terms.hidden_name(), folder), slot.unlink()])
+  slots = terms.folders.map(folder => held_slot(source, folder.from))
+  originals = slots.map(slot => slot.node else panic("an offered folder can't be removed"))
+  hide = Draft.new(terms.hide(originals, source.tree.next_id) + slots.map(slot => slot.unlink()))
   offer = source.intents.get(terms.id) else panic("the folder is offered")
 
   // A split file stays held, or a write to its outside name would change the hidden original.
@@ -335,8 +344,13 @@ fn hand_over(edit source: Store, terms: Terms) {
 }
 
 fn publish(edit target: Store, terms: Terms) {
-  link = held_slot(target, terms.to).link_to(progress_of(target, terms).first_node)
-  show = Draft.new([link, :unlink(hidden_root, terms.hidden_name())])
+  first_node = progress_of(target, terms).first_node
+  var show = Draft.new()
+  for index, folder in terms.folders {
+    show.add(held_slot(target, folder.to).link_to(first_node + index))
+  }
+
+  show.add(:unlink(hidden_root, terms.hidden_name()))
   target.record(Intent { terms, phase: :published }, show)
 }
 

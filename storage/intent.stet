@@ -1,7 +1,9 @@
 // The record that each of two volumes keeps of a move between them.
 
+import bytes { Bytes }
 import uuid { Uuid }
-import ./tree { NodeId, name_weight }
+import ./route { path_of }
+import ./tree { Edit, NodeId, hidden_root, name_weight }
 
 const fixed_weight = 160
 const id_weight = 10
@@ -11,8 +13,26 @@ pub type MoveId = Uuid
 // The names that lead from a volume's root to a folder other than the root, with no symbolic links.
 pub type FolderPath = List<Text> where it.size > 0
 
-// What both volumes agree to. `source` and `target` are their ids.
-pub data Terms { id: MoveId, source: Uuid, target: Uuid, from: FolderPath, to: FolderPath }
+// A folder on the source, and what it becomes on the target.
+pub data Pair { from: FolderPath, to: FolderPath }
+
+pub type Pairs = List<Pair> where it.size > 0
+
+// What both volumes agree to. `source` and `target` are their ids. A single move has one folder.
+// A job can have more, and the protocol treats them as one.
+pub data Terms { id: MoveId, source: Uuid, target: Uuid, folders: Pairs, is_job: Bool = false }
+
+pub Terms is Bytes {
+  version = 2
+
+  fn upgrade(take old: TermsV1) -> Terms {
+    folder = Pair { from: old.from, to: old.to }
+    Terms { id: old.id, source: old.source, target: old.target, folders: [folder] }
+  }
+}
+
+data TermsV1 { id: MoveId, source: Uuid, target: Uuid, from: FolderPath, to: FolderPath }
+pub TermsV1 is Bytes
 
 // How far a move has come, as one volume knows it.
 pub type Phase =
@@ -25,30 +45,39 @@ pub type Phase =
   | complete     // All of it is, and only the source knows whose it is.
   | published    // The folder is visible here. The source may still have the original to delete.
 
-// How much of the folder the target has.
+// How much of the folders the target has.
 pub data Progress {
-  first_node: NodeId = 0,  // The copy's own id. The ids after it are set aside for what it holds.
-  copied: Size = 0,        // A position in the folder's manifest.
+  first_node: NodeId = 0,  // The copies have the ids from this one on, starting with the folders.
+  copied: Size = 0,        // A position in the move's manifest.
 }
 
-// The symbolic links in a folder that lead into it from outside. Each has the text that goes after
-// the folder's new path to make its new target, such as "/signed/order".
+// Where a symbolic link leads: one of a move's folders, by its position, and the text that goes
+// after that folder's new path, such as "/signed/order".
+pub data Way { folder: Size, rest: Text }
+
+// The symbolic links in a move's folders that lead into one of them from outside.
 pub data InwardLinks {
   ways: Map<NodeId, Text> = Map(),
-  weight: Size = 0,  // This is kept as a total, since every change to the volume asks for it.
+  folders: Map<NodeId, Size> = Map(),  // This leaves out the links that lead into the first folder.
+  weight: Size = 0,
 }
 
-pub fn InwardLinks.add(edit self, link: NodeId, take way: Text) {
-  @weight += name_weight(way)
-  @ways[link] = way
+pub fn InwardLinks.add(edit self, link: NodeId, take way: Way) {
+  @weight += name_weight(way.rest)
+  if way.folder > 0 {
+    @weight += 2 * id_weight
+    @folders[link] = way.folder
+  }
+
+  @ways[link] = way.rest
 }
 
 pub data Intent {
   terms: Terms,
   phase: Phase,
   progress: Progress = Progress {},
-  // The original's files that have hard links outside it. They're held under those names too, until
-  // the original is deleted or the move is withdrawn.
+  // The files that have hard links outside all of the folders. They're held under those names too,
+  // until the original is deleted or the move is withdrawn.
   linked_outside: Set<NodeId> = Set(),
   // Only an offer has these. They're as they were when it was made.
   inward_links: InwardLinks = InwardLinks {},
@@ -58,15 +87,36 @@ pub spec fn Terms.runs_between(self, source: Uuid, target: Uuid) -> Bool {
   @source == source and @target == target
 }
 
-// The folder's name in the hidden root of either volume.
+// The move's name in the hidden root of either volume. A single move gives it to its folder, and a
+// job to a folder that holds all of its own, under their positions.
 pub fn Terms.hidden_name(self) -> Text { "{@id}" }
 
-// Whether the move needs what's at this path left alone. The source holds the folder while it's
+// The way from the hidden root to the folder at this position.
+pub fn Terms.hidden_path(self, index: Size) -> Text {
+  if @is_job { "{@hidden_name()}/{index}" } else { @hidden_name() }
+}
+
+// Returns the edits that give each folder its hidden path. A job uses `spare` for a new node.
+pub fn Terms.hide(self, folders: [NodeId], spare: NodeId) -> List<Edit> {
+  if not @is_job { return [:link(hidden_root, @hidden_name(), folders[0])] }
+
+  var edits: List<Edit> = [:new_folder(spare), :link(hidden_root, @hidden_name(), spare)]
+  for index, folder in folders { edits.push(:link(spare, "{index}", folder)) }
+  edits
+}
+
+// Returns a symbolic link's target on the target volume, or none if it stays as it is.
+pub fn Intent.new_target(self, link: NodeId) -> Text? {
+  rest = try @inward_links.ways.get(link)
+  path_of(@terms.folders[@inward_links.folders.get(link) else 0].to) + rest
+}
+
+// Whether the move needs what's at this path left alone. The source holds each folder while it's
 // being copied, and the target holds the place where it will appear.
 pub fn Intent.holds(self, names: [Text]) -> Bool {
   match @phase {
-    :offered => overlap(names, @terms.from)
-    :copying | :complete => overlap(names, @terms.to)
+    :offered => @terms.folders.any(folder => overlap(names, folder.from))
+    :copying | :complete => @terms.folders.any(folder => overlap(names, folder.to))
     :withdrawn | :handed_over | :published => false
   }
 }
@@ -76,15 +126,15 @@ fn overlap(one: [Text], other: [Text]) -> Bool {
   one.first_items(other.size) == other.first_items(one.size)
 }
 
-// An upper bound on the bytes that this takes in a snapshot. It includes the name that the move has
-// yet to give the folder, so that a full catalog can't stop a move that has been copied.
+// An upper bound on the bytes that this takes in a snapshot. It includes the names that the move
+// has yet to give its folders, so that a full catalog can't stop a move that has been copied.
 pub fn Intent.weight(self) -> Size {
-  name_to_come = match @phase {
-    :offered => name_weight(@terms.hidden_name())
-    :copying | :complete => name_weight(@terms.to[@terms.to.size - 1])
+  names_to_come = match @phase {
+    :offered => @terms.hide(List.filled(@terms.folders.size, 0), 0).sum(change => change.growth())
+    :copying | :complete => @terms.folders.sum(folder => name_weight(folder.to[folder.to.size - 1]))
     :withdrawn | :handed_over | :published => 0
   }
 
-  paths = (@terms.from + @terms.to).sum(name => name_weight(name))
-  fixed_weight + paths + id_weight * @linked_outside.size + @inward_links.weight + name_to_come
+  paths = @terms.folders.sum(folder => (folder.from + folder.to).sum(name => name_weight(name)))
+  fixed_weight + paths + id_weight * @linked_outside.size + @inward_links.weight + names_to_come
 }

@@ -19,9 +19,6 @@ pub fn Route.at(start: NodeId) -> Route { Route { names: [], nodes: [start] } }
 
 pub fn Route.node(self) -> NodeId { @nodes[@names.size] }
 
-// Whether this route ends at a folder, or anywhere under it.
-pub fn Route.passes(self, folder: Route) -> Bool { @nodes.get(folder.names.size) == folder.node() }
-
 pub spec fn Route.avoids(self, hidden: Set<NodeId>) -> Bool {
   every node in @nodes { not hidden.has(node) }
 }

@@ -17,7 +17,7 @@ import ./tree { Contents, Edit, NodeId, Tree }
 pub type CatalogCapacity = Size where it >= 1024
 
 data Snapshot { id: Uuid, data_sectors: Size, tree: Tree, intents: Map<MoveId, Intent> }
-Snapshot is Bytes
+Snapshot is Bytes { is_saved = true }
 
 // What a write does to the records of moves.
 type MoveChange =

@@ -1,6 +1,6 @@
 import codec
 import ../moving/mover
-import ./intent { Progress, Terms }
+import ./intent { Pair, Progress, Terms, Way }
 import ./route { resolve }
 import ./tree { root }
 
@@ -94,7 +94,8 @@ test "a snapshot is no larger than its weight" (first: Huge, name: Text, files: 
 
 fn intent_for(name: Str, phase: Phase) -> Intent {
   id = uuid.max_value
-  Intent { terms: Terms { id, source: id, target: id, from: [name], to: [name, name] }, phase }
+  folder = Pair { from: [name], to: [name, name] }
+  Intent { terms: Terms { id, source: id, target: id, folders: [folder] }, phase }
 }
 
 test "an intent record is no larger than its weight" (name: Text, phase: Phase, large: Huge) {
@@ -102,7 +103,7 @@ test "an intent record is no larger than its weight" (name: Text, phase: Phase, 
   intent.progress = Progress { first_node: large, copied: large }
   for index in 0..name.size {
     intent.linked_outside.add(large + index)
-    intent.inward_links.add(large + index, name)
+    intent.inward_links.add(large + index, Way { folder: large * (index % 2), rest: name })
   }
 
   size_before = bytes.encode(store.snapshot()).size
