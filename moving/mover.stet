@@ -1,6 +1,7 @@
 // Carries out the protocol's steps on two stores.
 
-import ../storage/intent { FolderPath, Intent, MoveId, Phase, Progress, Terms }
+import ../storage/intent { Intent, MoveId, Phase, Progress, Terms }
+import ../storage/paths { FolderPath }
 import ../storage/refusal { Refusal }
 import ../storage/route { Slot, path_of, slot_at }
 import ../storage/store { Draft, Store }
@@ -225,9 +226,9 @@ fn manifest_of(source: Store, offer: Intent, first_node: NodeId) -> Manifest {
 fn accept(edit target: Store, terms: Terms, manifest: Manifest) {
   for folder in terms.folders {
     if slot_at(target.tree, folder.to).node is not none { fail Refusal.exists(path_of(folder.to)) }
-    target.check_not_held(folder.to)
   }
 
+  target.check_can_hold(terms.folders.map(folder => folder.to))
   if manifest.sectors() > target.free_sectors() { fail Refusal.disk_full }
 
   copies = List.filled_by(terms.folders.size, index => NodeId(manifest.first_node + index))

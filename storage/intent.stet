@@ -2,6 +2,7 @@
 
 import bytes { Bytes }
 import uuid { Uuid }
+import ./paths { FolderPath }
 import ./route { path_of }
 import ./tree { Edit, NodeId, hidden_root, name_weight }
 
@@ -9,9 +10,6 @@ const fixed_weight = 160
 const id_weight = 10
 
 pub type MoveId = Uuid
-
-// The names that lead from a volume's root to a folder other than the root, with no symbolic links.
-pub type FolderPath = List<Text> where it.size > 0
 
 // A folder on the source, and what it becomes on the target.
 pub data Pair { from: FolderPath, to: FolderPath }
@@ -111,19 +109,14 @@ pub fn Intent.new_target(self, link: NodeId) -> Text? {
   path_of(@terms.folders[@inward_links.folders.get(link) else 0].to) + rest
 }
 
-// Whether the move needs what's at this path left alone. The source holds each folder while it's
-// being copied, and the target holds the place where it will appear.
-pub fn Intent.holds(self, names: [Text]) -> Bool {
+// Visits each path that the move needs left alone. The source holds a folder while it's being
+// copied, and the target holds the place where it will appear.
+pub fn Intent.each_held<E>(self, visit: fn(FolderPath) fails E) fails E {
   match @phase {
-    :offered => @terms.folders.any(folder => overlap(names, folder.from))
-    :copying | :complete => @terms.folders.any(folder => overlap(names, folder.to))
-    :withdrawn | :handed_over | :published => false
+    :offered => for folder in @terms.folders { visit(folder.from) }
+    :copying | :complete => for folder in @terms.folders { visit(folder.to) }
+    :withdrawn | :handed_over | :published => {}
   }
-}
-
-// Whether two paths are the same, or one is inside the other.
-fn overlap(one: [Text], other: [Text]) -> Bool {
-  one.first_items(other.size) == other.first_items(one.size)
 }
 
 // An upper bound on the bytes that this takes in a snapshot. It includes the names that the move

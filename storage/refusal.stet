@@ -8,6 +8,7 @@ pub type Refusal =
   | link_loop(Text)
   | held(Text)
   | linked_outside(Text)
+  | overlap(Text)
   | disk_full
   | catalog_full
   | same_volume
@@ -24,6 +25,7 @@ pub Refusal is Shown {
       :link_loop(path) => "{path} leads through too many symbolic links"
       :held(path) => "{path} is held by a move that hasn't finished"
       :linked_outside(path) => "{path} has a hard link outside the folder, which a move would split"
+      :overlap(path) => "{path} is listed twice in the job, or is inside another of its paths"
       :disk_full => "the volume has no room for more contents (its capacity is used up)"
       :catalog_full => "the volume has no room for more names (its catalog_capacity is used up)"
       :same_volume => "the two volumes are copies of one volume"

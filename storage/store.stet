@@ -8,6 +8,7 @@ import uuid { Uuid }
 import ./disk { Disk, Traffic, Unplugged, sector_size, sectors_for }
 import ./intent { Intent, MoveId, Phase, Progress }
 import ./journal { Journal }
+import ./paths { FolderPath, SeparatePaths, overlap }
 import ./refusal { Refusal }
 import ./route { Route, path_of }
 import ./space { FreeSpace }
@@ -110,7 +111,21 @@ pub fn Store.check_mounted(self) {
 }
 
 pub fn Store.check_not_held(self, names: [Text]) {
-  if @intents.any((_, intent) => intent.holds(names)) { fail Refusal.held(path_of(names)) }
+  for _, intent in @intents {
+    intent.each_held(held => {
+      if overlap(names, held) { fail Refusal.held(path_of(names)) }
+    })
+  }
+}
+
+// A move can hold these paths if they overlap neither each other nor those that are held already.
+pub fn Store.check_can_hold(self, paths: [FolderPath]) {
+  separate = SeparatePaths.of(paths)
+  for _, intent in @intents {
+    intent.each_held(held => {
+      if separate.overlapping(held) is some(path) { fail Refusal.held(path_of(path)) }
+    })
+  }
 }
 
 pub fn Store.check_file_not_held(self, file: Route) {

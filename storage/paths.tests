@@ -1,0 +1,42 @@
+// As text, "/a b" would sort between "/a" and "/a/b".
+fn short_paths() -> List<FolderPath> {
+  words: List<Text> = ["a", "a b", "b"]
+  var paths = List<FolderPath>()
+  for first in words {
+    paths.push([first])
+    for second in words { paths.extend([[first, second], [first, second, "a"]]) }
+  }
+
+  paths
+}
+
+fn is_within(inner: FolderPath, outer: FolderPath) -> Bool {
+  "{path_of(inner)}/".starts_with("{path_of(outer)}/")
+}
+
+fn clash(one: FolderPath, other: FolderPath) -> Bool {
+  is_within(one, other) or is_within(other, one)
+}
+
+test "overlaps are found exactly as by comparing every pair" {
+  all = short_paths()
+  for a in all {
+    for b in all {
+      for c in all {
+        paths: List<FolderPath> = [a, b, c]
+        if clash(a, b) or clash(a, c) or clash(b, c) {
+          expect SeparatePaths.of(paths) fails :overlap(_)
+          continue
+        }
+
+        separate = SeparatePaths.of(paths)
+        for other in all {
+          match separate.overlapping(other) {
+            some(found) => expect paths.has(found) and clash(found, other)
+            none => expect not paths.any(path => clash(path, other))
+          }
+        }
+      }
+    }
+  }
+}
