@@ -26,7 +26,7 @@ pub type BatchSectors = mover.BatchSectors
 
 pub const default_batch_sectors = 128
 
-// What to do if a file has hard links both inside and outside the folder, since two volumes can't
+// What to do if a file has hard links both inside and outside what moves, since two volumes can't
 // share contents. With `split`, the names outside keep the file and those inside get a copy.
 pub type OutsideLinks = refuse | split
 
@@ -34,7 +34,10 @@ pub type MoveId = intent.MoveId
 pub type Phase = intent.Phase
 pub type Outcome = mover.Outcome
 
-// A move that a volume still has a record of. `from` is on the source, and `to` is on the target.
+// One of a job's folders. `from` is on the source, and `to` is on the target.
+pub data FolderMove { from: Text, to: Text }
+
+// A move that a volume still has a record of. A job has one for each of its folders, in its order.
 pub data PendingMove {
   id: MoveId,
   from: Text,
@@ -45,7 +48,7 @@ pub data PendingMove {
   hidden_path: Text?,
 }
 
-// What `recover` did about a move.
+// What `recover` did about a move, or about one of a job's folders.
 pub data Recovered { id: MoveId, from: Text, to: Text, outcome: Outcome }
 
 // Moves the folder at `from` on the source, so that it becomes `to` on the target. Nothing may be
@@ -69,37 +72,39 @@ pub fn move_folder(
 
   // The offer holds every file that was found to have a name outside the folder.
   claim before mover.settle(offering, _, terms, _) {
-    any links.linked_outside(_, _) returned found {
-      (outside_links == :split or found.is_empty())
-        and every (file, _) in found { offering.is_split_by(terms.id, file) }
-    }
+    holds_split_files(offering, terms, outside_links)
   }
 
-  check_pair(source, target)
-  origin = source.slot_to_vacate(from)
-  folder = origin.route() else panic("the slot has a node")
-  if source.kind_of(folder.node()) != :folder { fail Refusal.not_a_folder(from) }
+  offer = offer_for(source, [FolderMove { from, to }], target, outside_links, is_job: false)
+  carry_out(edit source, edit target, offer, batch_sectors)
+}
 
-  to_split = links.linked_outside(source.store.tree, [folder])
-  if outside_links == :refuse and to_split.first() is some((_, path)) {
-    fail Refusal.linked_outside(path)
+// Moves several folders as one job, so that they all move or all stay, and returns its id. Each has
+// to meet the rules of `move_folder`, and no two folders or destinations may overlap. For links,
+// the folders count as one.
+pub fn move_folders(
+  edit source: Volume,
+  folders: [FolderMove],
+  edit target: Volume,
+  batch_sectors: BatchSectors = default_batch_sectors,
+  outside_links: OutsideLinks = :refuse,
+) -> MoveId fails Unplugged | Refusal uses Random {
+  claim succeeds == (mover.settle returned :moved)
+  claim if succeeds { mover.publish returned _ }
+  claim if fails Refusal(_) {
+    mover.hand_over never returned _ and mover.publish never called
   }
 
-  terms = Terms {
-    id: uuid.v4(Random.bytes(16)),
-    source: source.store.id,
-    target: target.store.id,
-    folders: [Pair { from: origin.names(), to: target.free_slot(to).names() }],
+  claim before mover.settle(offering, _, terms, _) {
+    holds_split_files(offering, terms, outside_links)
   }
 
-  linked_outside = Set.of(to_split.map(((file, _)) => file))
-  inward_links = links.coming_in(source.store.tree, [folder])
-  source.store.record(Intent { terms, phase: :offered, linked_outside, inward_links })
-  match mover.settle(edit source.store, edit target.store, terms, batch_sectors) {
-    :moved => {}
-    :retreated(some(reason)) => fail reason
-    :retreated(none) | :mismatched => panic("only this call has seen the move")
-  }
+  offer = offer_for(source, folders, target, outside_links, is_job: true)
+  mover.check_fits(source.store, target.store, offer)
+
+  id = offer.terms.id
+  carry_out(edit source, edit target, offer, batch_sectors)
+  id
 }
 
 // Finishes or undoes each unfinished move between two volumes, in either direction. It leaves alone
@@ -162,8 +167,9 @@ pub fn Volume.pending_moves(self) -> List<PendingMove> fails Unplugged {
   moves
 }
 
-// Calls off a move that hasn't been handed over. The source can do this alone, and the folder can
-// be changed again at once. The target's copy is discarded at the next recovery.
+// Calls off a move, or all of a job, that hasn't been handed over. The source can do this alone,
+// and the folders can be changed again at once. The target's copy is discarded at the next
+// recovery.
 pub fn Volume.cancel_move(edit self, id: MoveId) fails Unplugged | Refusal {
   claim before mover.withdraw { (old @store).phase_of(id) == :offered }
   claim if (old @store).phase_of(id) is not some(:offered | :withdrawn) {
@@ -184,9 +190,64 @@ pub fn Volume.cancel_move(edit self, id: MoveId) fails Unplugged | Refusal {
   }
 }
 
+// Checks a new move against both volumes, and returns the record that would start it.
+fn offer_for(
+  source: Volume,
+  folders: [FolderMove],
+  target: Volume,
+  outside_links: OutsideLinks,
+  is_job: Bool,
+) -> Intent {
+  check_pair(source, target)
+  if folders.is_empty() { fail Refusal.no_folders }
+
+  origins =
+    folders.map(folder => source.slot(folder.from).route() else fail Refusal.missing(folder.from))
+  source.store.check_can_hold(origins.map(origin => origin.names))
+  for index, origin in origins {
+    if source.kind_of(origin.node()) != :folder { fail Refusal.not_a_folder(folders[index].from) }
+  }
+
+  to_split = links.linked_outside(source.store.tree, origins)
+  if outside_links == :refuse and to_split.first() is some((_, path)) {
+    fail Refusal.linked_outside(path)
+  }
+
+  var pairs = List<Pair>()
+  for index, folder in folders {
+    pairs.push(Pair { from: origins[index].names, to: target.empty_slot(folder.to).names() })
+  }
+
+  target.store.check_can_hold(pairs.map(pair => pair.to))
+
+  id = uuid.v4(Random.bytes(16))
+  Intent {
+    terms: Terms { id, source: source.store.id, target: target.store.id, folders: pairs, is_job },
+    phase: :offered,
+    linked_outside: Set.of(to_split.map(((file, _)) => file)),
+    inward_links: links.coming_in(source.store.tree, origins),
+  }
+}
+
+fn carry_out(edit source: Volume, edit target: Volume, offer: Intent, batch: BatchSectors) {
+  source.store.record(offer)
+  match mover.settle(edit source.store, edit target.store, offer.terms, batch) {
+    :moved => {}
+    :retreated(some(reason)) => fail reason
+    :retreated(none) | :mismatched => panic("only this call has seen the move")
+  }
+}
+
 spec fn was_settled_as(move: Recovered) -> Bool {
   any mover.settle(_, _, terms, _) returned outcome {
     terms.id == move.id and outcome == move.outcome
+  }
+}
+
+spec fn holds_split_files(source: Store, terms: Terms, outside_links: OutsideLinks) -> Bool {
+  any links.linked_outside(_, _) returned found {
+    (outside_links == :split or found.is_empty())
+      and every (file, _) in found { source.is_split_by(terms.id, file) }
   }
 }
 

@@ -149,9 +149,14 @@ fn Volume.slot(self, path: Str) -> Slot {
   locate(@store.tree, path)
 }
 
-fn Volume.free_slot(self, path: Str) -> Slot {
+fn Volume.empty_slot(self, path: Str) -> Slot {
   slot = @slot(path)
   if slot.node is not none { fail Refusal.exists(path) }
+  slot
+}
+
+fn Volume.free_slot(self, path: Str) -> Slot {
+  slot = @empty_slot(path)
   @store.check_not_held(slot.names())
   slot
 }

@@ -105,6 +105,11 @@ pub fn settle(
   }
 }
 
+// Refuses an offer that hasn't been made yet, if the target has no room for its contents now.
+pub fn check_fits(source: Store, target: Store, offer: Intent) {
+  check_room(target, manifest_of(source, offer, target.tree.next_id))
+}
+
 // Decides that the folder stays where it is. The source can do this alone.
 pub fn withdraw(edit source: Store, terms: Terms) {
   require source.phase_of(terms.id) == :offered
@@ -229,7 +234,7 @@ fn accept(edit target: Store, terms: Terms, manifest: Manifest) {
   }
 
   target.check_can_hold(terms.folders.map(folder => folder.to))
-  if manifest.sectors() > target.free_sectors() { fail Refusal.disk_full }
+  check_room(target, manifest)
 
   copies = List.filled_by(terms.folders.size, index => NodeId(manifest.first_node + index))
   create = copies.map(id => Edit.new_folder(id))
@@ -238,6 +243,10 @@ fn accept(edit target: Store, terms: Terms, manifest: Manifest) {
 
   progress = Progress { first_node: manifest.first_node, copied: 0 }
   target.record(Intent { terms, phase: :copying, progress }, draft)
+}
+
+fn check_room(target: Store, manifest: Manifest) {
+  if manifest.sectors() > target.free_sectors() { fail Refusal.disk_full }
 }
 
 // Copies the next batch, and saves the new position in the same write.

@@ -9,6 +9,7 @@ pub type Refusal =
   | held(Text)
   | linked_outside(Text)
   | overlap(Text)
+  | no_folders
   | disk_full
   | catalog_full
   | same_volume
@@ -26,6 +27,7 @@ pub Refusal is Shown {
       :held(path) => "{path} is held by a move that hasn't finished"
       :linked_outside(path) => "{path} has a hard link outside the folder, which a move would split"
       :overlap(path) => "{path} is listed twice in the job, or is inside another of its paths"
+      :no_folders => "a job needs at least one folder"
       :disk_full => "the volume has no room for more contents (its capacity is used up)"
       :catalog_full => "the volume has no room for more names (its catalog_capacity is used up)"
       :same_volume => "the two volumes are copies of one volume"

@@ -1,5 +1,5 @@
 import safemove { Phase, Volume, move_folder }
-import ./office { Office, Pulled, look_at, scan }
+import ./office { Office, Pulled, all_targets, look_at, scan }
 
 fn with_outside_link() -> Office {
   var office = Office.new()
@@ -112,17 +112,6 @@ test target_after_move {
   "/scans/january"         => "/scans/january"
   "/scans/jan/../../other" => "/scans/jan/../../other"
   "../../../other"         => "../../../other"
-}
-
-// Every path of up to four of these words, both relative and absolute.
-fn all_targets() -> List<Text> {
-  var paths: List<Text> = ["", "/"], longest = copy paths
-  for _ in 0..4 {
-    longest = longest.flat_map(path => ["..", "a", "b", "in", "out"].map(word => "{path}{word}/"))
-    paths.extend(longest)
-  }
-
-  paths.map(path => "{path}page")
 }
 
 test "every symbolic link that led to a file in the folder still does" {

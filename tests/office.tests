@@ -127,3 +127,14 @@ pub fn look_at(edit volume: Volume, top: Str) -> Map<Text, Seen>? {
 
   seen
 }
+
+// Every path of up to four of these words, both relative and absolute.
+pub fn all_targets() -> List<Text> {
+  var paths: List<Text> = ["", "/"], longest = copy paths
+  for _ in 0..4 {
+    longest = longest.flat_map(path => ["..", "a", "b", "in", "out"].map(word => "{path}{word}/"))
+    paths.extend(longest)
+  }
+
+  paths.map(path => "{path}page")
+}

@@ -1,0 +1,58 @@
+// What the tests of jobs share: the offices of the ticket's cases.
+
+import safemove { FolderMove, MoveId, OutsideLinks, Volume, move_folders }
+import ./office { Office, scan }
+
+// A capacity of 1,000,000 bytes is rounded up to whole sectors.
+pub const all_bytes = 1_000_448
+
+pub type Job = List<(Text, Text)>
+
+pub const friday: Job = [
+  ("/post", "/post"),
+  ("/leases", "/fri/leases"),
+  ("/invoices", "/fri/invoices"),
+]
+
+pub const a_and_b: Job = [("/a", "/a"), ("/b", "/b")]
+
+pub fn moves_of(job: Job) -> List<FolderMove> { job.map(((from, to)) => FolderMove { from, to }) }
+
+pub fn run(edit office: Office, job: Job, outside_links: OutsideLinks = :refuse) -> MoveId {
+  move_folders(edit office.desk, moves_of(job), edit office.usb, outside_links: outside_links)
+}
+
+pub fn empty_office() -> Office {
+  Office { desk: Volume.format(1_000_000), usb: Volume.format(1_000_000) }
+}
+
+pub fn add_scans(edit volume: Volume, folders: [Text], size: Size) {
+  for index, folder in folders {
+    volume.make_folder(folder)
+    volume.write_file("{folder}/scan", scan(index, size))
+  }
+}
+
+// This is ready for the job `friday`.
+pub fn friday_office() -> Office {
+  var office = empty_office()
+  add_scans(edit office.desk, ["/invoices", "/leases"], 100_000)
+  office.desk.make_folder("/post")
+  office.usb.make_folder("/fri")
+  office
+}
+
+// The job `a_and_b` has scans of 400,000 bytes, and the disk was pulled with part of the first.
+pub fn interrupted_office() -> Office {
+  var office = empty_office()
+  add_scans(edit office.desk, ["/a", "/b"], 400_000)
+  expect office.interrupt(:usb, 12, 0, (edit both) => { _ = run(edit both, a_and_b) })
+
+  hidden = office.usb.pending_moves()[0].hidden_path else panic("the disk has accepted the job")
+  expect 0 < office.usb.read_file("{hidden}/scan").size < 400_000
+  office
+}
+
+pub fn names_in(volume: Volume, path: Str) -> List<Text> {
+  volume.list(path).map(entry => entry.name)
+}
