@@ -33,6 +33,8 @@ pub type OutsideLinks = refuse | split
 pub type MoveId = intent.MoveId
 pub type Phase = intent.Phase
 pub type Outcome = mover.Outcome
+pub type Ending = intent.Ending
+pub type RetreatReason = intent.RetreatReason
 
 // One of a job's folders. `from` is on the source, and `to` is on the target.
 pub data FolderMove { from: Text, to: Text }
@@ -50,6 +52,9 @@ pub data PendingMove {
 
 // What `recover` did about a move, or about one of a job's folders.
 pub data Recovered { id: MoveId, from: Text, to: Text, outcome: Outcome }
+
+// What became of a job. Its folders are in the order that they were given.
+pub data Receipt { id: MoveId, folders: List<FolderMove>, ending: Ending }
 
 // Moves the folder at `from` on the source, so that it becomes `to` on the target. Nothing may be
 // at `to` yet, and the folder that will hold it has to exist.
@@ -82,6 +87,9 @@ pub fn move_folder(
 // Moves several folders as one job, so that they all move or all stay, and returns its id. Each has
 // to meet the rules of `move_folder`, and no two folders or destinations may overlap. For links,
 // the folders count as one.
+//
+// Once the source has recorded the job, it's in `pending_moves` or `receipts` until its receipt is
+// cleared, even if this call fails. A job that's refused before that changes nothing.
 pub fn move_folders(
   edit source: Volume,
   folders: [FolderMove],
@@ -184,10 +192,30 @@ pub fn Volume.cancel_move(edit self, id: MoveId) fails Unplugged | Refusal {
   @store.check_mounted()
   pending = @store.intents.get(id) else fail Refusal.cannot_cancel
   match pending.phase {
-    :offered => mover.withdraw(edit @store, pending.terms)
+    :offered => mover.withdraw(edit @store, pending.terms, none)
     :withdrawn => {}
     :handed_over | :copying | :complete | :published => fail Refusal.cannot_cancel
   }
+}
+
+// Returns the receipts of the jobs that left this volume or retreated to it, in the order that they
+// ended.
+pub fn Volume.receipts(self) -> List<Receipt> fails Unplugged {
+  @store.check_mounted()
+  @store.receipts.map(receipt => Receipt {
+    id: receipt.id,
+    folders: receipt.folders.map(pair => FolderMove {
+      from: path_of(pair.from),
+      to: path_of(pair.to),
+    }),
+    ending: receipt.ending,
+  })
+}
+
+// Removes a job's receipt, and gives back its room.
+pub fn Volume.clear_receipt(edit self, id: MoveId) fails Unplugged | Refusal {
+  @store.check_mounted()
+  @store.clear_receipt(id)
 }
 
 // Checks a new move against both volumes, and returns the record that would start it.

@@ -68,6 +68,7 @@ fn Volume.audit_disk(self) {
   var remounted = copy self
   remounted.mount()
   expect remounted.store.tree == @store.tree and remounted.store.intents == @store.intents
+  expect remounted.store.receipts == @store.receipts
 }
 
 type Papers = Map<Text, Seen>

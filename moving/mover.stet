@@ -13,7 +13,7 @@ pub type BatchSectors = Size where it >= 1
 
 pub type Outcome =
   | moved                // The folder is on the target.
-  | retreated(Refusal?)  // It's on the source. This has the reason if the target has just refused.
+  | retreated(Refusal?)  // It's on the source. A single move has a reason only as it's refused.
   | mismatched           // The volumes' records contradict each other, so nothing was touched.
 
 pub Outcome is Shown {
@@ -57,7 +57,7 @@ pub fn settle(
 
   manifest = manifest_for(source, target, terms)
   var outcome: Outcome = if source.phase_of(terms.id) == :withdrawn {
-    :retreated(none)
+    :retreated(source.intents[terms.id].refusal)
   } else {
     :moved
   }
@@ -98,7 +98,7 @@ pub fn settle(
       :done => return outcome
       :mismatch => return :mismatched
       else => take_step(edit source, edit target, terms, manifest, batch) catch Refusal(reason) {
-        withdraw(edit source, terms)
+        withdraw(edit source, terms, reason)
         outcome = :retreated(reason)
       }
     }
@@ -110,11 +110,17 @@ pub fn check_fits(source: Store, target: Store, offer: Intent) {
   check_room(target, manifest_of(source, offer, target.tree.next_id))
 }
 
-// Decides that the folder stays where it is. The source can do this alone.
-pub fn withdraw(edit source: Store, terms: Terms) {
+// Decides that the folder stays where it is. With no refusal, the move is canceled, which the
+// source can do alone.
+pub fn withdraw(edit source: Store, terms: Terms, take refusal: Refusal?) {
   require source.phase_of(terms.id) == :offered
 
-  source.record(Intent { terms, phase: :withdrawn })
+  // Only a job's offer has set room aside for the reason.
+  source.record(Intent {
+    terms,
+    phase: :withdrawn,
+    refusal: if terms.is_job { refusal } else { none },
+  })
 }
 
 spec fn records(source: Store, target: Store, id: MoveId) -> Records {

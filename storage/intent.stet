@@ -1,12 +1,15 @@
-// The record that each of two volumes keeps of a move between them.
+// The record that each of two volumes keeps of a move between them, and the receipt that a job
+// leaves.
 
 import bytes { Bytes }
 import uuid { Uuid }
 import ./paths { FolderPath }
+import ./refusal { Refusal }
 import ./route { path_of }
 import ./tree { Edit, NodeId, hidden_root, name_weight }
 
 const fixed_weight = 160
+const fixed_job_weight = 224
 const id_weight = 10
 
 pub type MoveId = Uuid
@@ -79,6 +82,26 @@ pub data Intent {
   linked_outside: Set<NodeId> = Set(),
   // Only an offer has these. They're as they were when it was made.
   inward_links: InwardLinks = InwardLinks {},
+  // Only a job that's withdrawn has this, and only if it wasn't canceled. It's for the receipt.
+  refusal: Refusal? = none,
+}
+
+pub type RetreatReason = canceled | refused(Refusal)
+pub type Ending = moved | retreated(RetreatReason)
+
+pub data Receipt { id: MoveId, folders: Pairs, ending: Ending }
+
+// Returns what's left when this record is removed. Only a job's source keeps anything.
+pub fn Intent.receipt(self) -> Receipt? {
+  if not @terms.is_job { return none }
+  ending: Ending = match (@phase, @refusal) {
+    (:handed_over, _) => :moved
+    (:withdrawn, none) => :retreated(:canceled)
+    (:withdrawn, some(refusal)) => :retreated(:refused(refusal))
+    (:offered | :copying | :complete | :published, _) => return none
+  }
+
+  Receipt { id: @terms.id, folders: @terms.folders, ending }
 }
 
 pub spec fn Terms.runs_between(self, source: Uuid, target: Uuid) -> Bool {
@@ -128,6 +151,29 @@ pub fn Intent.weight(self) -> Size {
     :withdrawn | :handed_over | :published => 0
   }
 
-  paths = @terms.folders.sum(folder => (folder.from + folder.to).sum(name => name_weight(name)))
-  fixed_weight + paths + id_weight * @linked_outside.size + @inward_links.weight + names_to_come
+  @terms.weight() + id_weight * @linked_outside.size + @inward_links.weight + names_to_come
 }
+
+// The room that this record's receipt will take, if it leaves one. That's part of its own weight.
+pub fn Intent.receipt_weight(self) -> Size {
+  is_on_source = @phase is :offered | :withdrawn | :handed_over
+  if @terms.is_job and is_on_source { job_weight(@terms.folders) } else { 0 }
+}
+
+pub fn Receipt.weight(self) -> Size { job_weight(@folders) }
+
+fn Terms.weight(self) -> Size {
+  if @is_job { return job_weight(@folders) }
+  fixed_weight + (@folders[0].from + @folders[0].to).sum(name => name_weight(name))
+}
+
+// A job's paths are weighed closely, so that a long list can still leave a full volume. This has
+// room for a refusal too, whose path is a destination or the start of one.
+fn job_weight(folders: Pairs) -> Size {
+  refusal = folders.map(folder => path_weight(folder.to)).max() else panic("a job has a folder")
+  paths = folders.sum(folder => path_weight(folder.from) + path_weight(folder.to))
+  fixed_job_weight + paths + refusal
+}
+
+// A name is saved with its size, and a path with its count of names.
+fn path_weight(names: FolderPath) -> Size { names.sum(name => 3 + name.size + name.size / 256) }

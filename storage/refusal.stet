@@ -1,3 +1,5 @@
+import bytes { Bytes }
+
 // Why a volume won't do what it was asked. A case that holds a text holds the path at fault.
 pub type Refusal =
   | bad_path(Text)
@@ -14,6 +16,9 @@ pub type Refusal =
   | catalog_full
   | same_volume
   | cannot_cancel
+  | no_receipt
+
+pub Refusal is Bytes  // A receipt can hold one.
 
 pub Refusal is Shown {
   fn text(self) -> Text {
@@ -32,6 +37,7 @@ pub Refusal is Shown {
       :catalog_full => "the volume has no room for more names (its catalog_capacity is used up)"
       :same_volume => "the two volumes are copies of one volume"
       :cannot_cancel => "a move can only be canceled on its source, before it's handed over"
+      :no_receipt => "the volume has no receipt with that id"
     }
   }
 }

@@ -6,7 +6,7 @@
 import bytes { Bytes }
 import uuid { Uuid }
 import ./disk { Disk, Traffic, Unplugged, sector_size, sectors_for }
-import ./intent { Intent, MoveId, Phase, Progress }
+import ./intent { Intent, MoveId, Phase, Progress, Receipt }
 import ./journal { Journal }
 import ./paths { FolderPath, SeparatePaths, overlap }
 import ./refusal { Refusal }
@@ -17,7 +17,14 @@ import ./tree { Contents, Edit, NodeId, Tree }
 // Anything less has too little room for an empty volume's own records.
 pub type CatalogCapacity = Size where it >= 1024
 
-data Snapshot { id: Uuid, data_sectors: Size, tree: Tree, intents: Map<MoveId, Intent> }
+data Snapshot {
+  id: Uuid,
+  data_sectors: Size,
+  tree: Tree,
+  intents: Map<MoveId, Intent>,
+  receipts: List<Receipt> = [],
+}
+
 Snapshot is Bytes { is_saved = true }
 
 // What a write does to the records of moves.
@@ -25,7 +32,8 @@ type MoveChange =
   | nothing
   | put(Intent)
   | advance(MoveId, Phase, Progress)  // This leaves out the terms, which can be long.
-  | forget(MoveId)
+  | forget(MoveId)                    // A job leaves its receipt in the same write.
+  | clear_receipt(MoveId)
 
 data Record { edits: List<Edit>, move: MoveChange = :nothing }
 
@@ -64,7 +72,10 @@ pub type Store {
   pub readonly id: Uuid,
   pub readonly tree: Tree,
   pub readonly intents: Map<MoveId, Intent> = Map(),
-  intents_weight: Size = 0,  // This is kept as a total, since every change asks for it.
+  pub readonly receipts: List<Receipt> = [],  // These are in the order that their jobs ended.
+  // These are kept as totals, since weighing a job takes as long as its list.
+  intents_weight: Size = 0,
+  receipts_weight: Size = 0,
 }
 
 pub fn Store.format(id: Uuid, capacity: Size, catalog_capacity: CatalogCapacity) -> Store {
@@ -92,6 +103,8 @@ pub fn Store.mount(edit self) {
   @tree = snapshot.tree
   @intents = snapshot.intents
   @intents_weight = @intents.map((_, intent) => intent.weight()).sum()
+  @receipts = snapshot.receipts
+  @receipts_weight = @receipts.sum(receipt => receipt.weight())
   @space = empty_space(@journal, @data_sectors)
   @tree.occupy_all(edit @space)
   for record in opened.records {
@@ -237,12 +250,17 @@ pub fn Store.advance(edit self, id: MoveId, phase: Phase, progress: Progress, ta
   @save(Record { edits: draft.edits, move: :advance(id, phase, progress) })
 }
 
-// Removes a move's intent record, in the same write as the draft.
+// Removes a move's intent record, and keeps any receipt, in the same write as the draft.
 pub fn Store.forget(edit self, id: MoveId, take draft: Draft = Draft.new()) {
   claim @changed_only(old self, id)
   claim if fails Refusal(_) { identical(self, old self) } else { not @intents.has(id) }
 
   @save(Record { edits: draft.edits, move: :forget(id) })
+}
+
+pub fn Store.clear_receipt(edit self, id: MoveId) {
+  if not @receipts.any(receipt => receipt.id == id) { fail Refusal.no_receipt }
+  @save(Record { edits: [], move: :clear_receipt(id) })
 }
 
 fn Store.save(edit self, record: Record) {
@@ -271,7 +289,7 @@ fn Store.save(edit self, record: Record) {
 
 spec fn Store.has_intents_after(self, record: Record, was: Store) -> Bool {
   match record.move {
-    :nothing => identical(@intents, was.intents)
+    :nothing | :clear_receipt(_) => identical(@intents, was.intents)
     :put(intent) =>
       @changed_only(was, intent.terms.id) and identical(@intents.get(intent.terms.id), some(intent))
     :advance(id, phase, progress) => @changed_only(was, id)
@@ -296,30 +314,50 @@ fn Store.apply(edit self, record: Record) {
       intent.phase = phase
       intent.progress = progress
     }
-    :forget(id) => _ = @intents.swap_remove(id)
+    :forget(id) => if @intents.swap_remove(id)?.receipt() is some(receipt) {
+      @receipts_weight += receipt.weight()
+      @receipts.push(receipt)
+    }
+    :clear_receipt(id) => {
+      index = @receipts.find_where(receipt => receipt.id == id) else panic("it was just found")
+      @receipts_weight -= @receipts.remove(index).weight()
+    }
   }
 }
 
-// Only the offer that starts a move may use the second half of a snapshot's room. That lets folders
-// be moved off a volume whose catalog is full.
+// Only the offer that starts a move, and receipts, may use the second half of a snapshot's room.
+// That lets folders be moved off a volume whose catalog is full.
+//
+// Receipts keep to that half, counting those that unfinished jobs will leave. So no other change
+// has to count them, and they can't stop a move that has begun, either from this volume or onto it.
 fn Store.has_room_for(self, record: Record) -> Bool {
+  limit = @journal.snapshot_limit()
   growth = record.edits.sum(change => Int(change.growth())) + @intents_growth(record.move)
-  var limit = @journal.snapshot_limit() / 2
-  if record.move is :put(intent) and intent.phase == :offered { limit = @journal.snapshot_limit() }
+  weight = @tree.weight + @intents_weight + growth
+  if record.move is :put(offer) and offer.phase == :offered {
+    to_come = offer.receipt_weight() + @intents.map((_, intent) => intent.receipt_weight()).sum()
+    return weight + @receipts_weight <= limit and @receipts_weight + to_come <= limit / 2
+  }
 
-  growth <= 0 or @tree.weight + @intents_weight + growth <= limit
+  growth <= 0 or weight <= limit / 2
 }
 
 fn Store.intents_growth(self, move: MoveChange) -> Int {
   match move {
     :put(intent) => intent.weight() - (@intents.get(intent.terms.id)?.weight() else 0)
     :forget(id) => -(@intents.get(id)?.weight() else 0)
-    :nothing | :advance(_, _, _) => 0
+    :nothing | :advance(_, _, _) | :clear_receipt(_) => 0
   }
 }
 
 fn Store.snapshot(self) -> Snapshot {
-  Snapshot { id: @id, data_sectors: @data_sectors, tree: @tree, intents: @intents }
+  Snapshot {
+    id: @id,
+    data_sectors: @data_sectors,
+    tree: @tree,
+    intents: @intents,
+    receipts: @receipts,
+  }
 }
 
 fn empty_space(opened: Journal, data_sectors: Size) -> FreeSpace {

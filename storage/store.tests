@@ -111,6 +111,29 @@ test "an intent record is no larger than its weight" (name: Text, phase: Phase, 
   expect bytes.encode(store.snapshot()).size - size_before <= intent.weight()
 }
 
+type JobNames = List<Text> where 1 <= it.size <= 30
+
+test "a job's record and its receipt are no larger than their weights" (
+  names: JobNames,
+  phase: Phase,
+  large: Huge,
+) {
+  var store = small_store(), intent = intent_for("", phase)
+  long_name = "n".repeat(each(0, 24, 255, 256, 65_536))
+  intent.terms.folders = names.map(name => Pair { from: [name], to: names + [long_name] })
+  intent.terms.is_job = true
+  intent.progress = Progress { first_node: large, copied: large }
+  intent.refusal = :not_a_folder(path_of(intent.terms.folders[0].to))
+
+  size_before = bytes.encode(store.snapshot()).size
+  store.apply(Record { edits: [], move: :put(intent) })
+  expect bytes.encode(store.snapshot()).size - size_before <= intent.weight()
+
+  store.apply(Record { edits: [], move: :forget(intent.terms.id) })
+  expect bytes.encode(store.snapshot()).size - size_before <= store.receipts_weight
+  expect store.intents_weight == 0 and store.receipts_weight <= intent.receipt_weight()
+}
+
 test "an intent record is saved in the same write as its edits" {
   intent = intent_for("scans", :copying)
   var store = small_store()

@@ -1,6 +1,6 @@
 // What the tests of jobs share: the offices of the ticket's cases.
 
-import safemove { FolderMove, MoveId, OutsideLinks, Volume, move_folders }
+import safemove { Ending, FolderMove, MoveId, OutsideLinks, Volume, move_folders }
 import ./office { Office, scan }
 
 // A capacity of 1,000,000 bytes is rounded up to whole sectors.
@@ -56,3 +56,5 @@ pub fn interrupted_office() -> Office {
 pub fn names_in(volume: Volume, path: Str) -> List<Text> {
   volume.list(path).map(entry => entry.name)
 }
+
+pub fn endings(desk: Volume) -> List<Ending> { desk.receipts().map(receipt => receipt.ending) }

@@ -32,6 +32,7 @@ fn refusal_of(job: Job) -> Text {
   before = (office.desk.traffic(), office.usb.traffic())
   _ = run(edit office, job) catch refusal {
     expect (office.desk.traffic(), office.usb.traffic()) == before
+    expect office.desk.receipts().is_empty()
     return "{refusal}"
   }
 
