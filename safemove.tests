@@ -36,7 +36,16 @@ fn Volume.audit_nodes(self) {
 
   expect @store.intents.all((id, pending) => pending.terms.id == id)
 
-  hidden_paths = @list("hidden:").map(entry => "hidden:{entry.name}")
+  var hidden_paths = List<Text>()
+  for entry in @list("hidden:") {
+    top = "hidden:{entry.name}"
+    if @store.intents.any((id, pending) => "{id}" == entry.name and pending.terms.is_job) {
+      hidden_paths.append(@list(top).map(folder => "{top}/{folder.name}"))
+    } else {
+      hidden_paths.push(top)
+    }
+  }
+
   expect hidden_paths == @pending_moves().filter_map(move => move.hidden_path).sorted()
 }
 
@@ -83,15 +92,26 @@ fn papers_at(edit volume: Volume, top: Str) -> Papers? {
   papers
 }
 
-// `offered` has each move's folder as it was when the move began.
-data Day { rng: Rng, volumes: List<Volume>, offered: Map<MoveId, Papers?> = Map() }
+// A job that was recorded, and whose receipt hasn't been cleared. `has_left` says whether its
+// folders' nodes were gone from their paths when it stopped being an offer.
+data Job { source: Size, nodes: Map<Text, NodeId?>, has_left: Bool? = none }
+
+// `offered` has each folder as it was when its move began.
+data Day {
+  rng: Rng,
+  volumes: List<Volume>,
+  has_jobs: Bool,
+  offered: Map<(MoveId, Text), Papers?> = Map(),
+  jobs: Map<MoveId, Job> = Map(),
+}
 
 // This is what the laws in proved.stet take as given.
 fn Day.expect_each_holds_what_its_records_say(edit self) {
   for edit volume in @volumes {
     for move in volume.pending_moves() {
       if move.phase is :offered | :handed_over | :complete {
-        expect papers_at(edit volume, move.hidden_path else move.from) == @offered[move.id]
+        expect papers_at(edit volume, move.hidden_path else move.from)
+          == @offered[(move.id, move.from)]
       }
 
       if move.phase is :copying | :complete { expect volume.slot(move.to).node is none }
@@ -128,7 +148,10 @@ fn Day.start_move(edit self, index: Size) {
   @volumes.edit_two(index, 1 - index, (edit source, edit target) => {
     move_folder(edit source, from, edit target, to, batch, :split) catch Unplugged(_) {
       source.mount()
-      for move in source.pending_moves() { _ = @offered.get_or_insert(move.id, papers) }
+      for move in source.pending_moves() {
+        _ = @offered.get_or_insert((move.id, move.from), papers)
+      }
+
       return
     }
 
@@ -137,15 +160,94 @@ fn Day.start_move(edit self, index: Size) {
   })
 }
 
+fn Volume.node_at(self, path: Str) -> NodeId? {
+  @slot(path).node catch _ { none }
+}
+
+// This makes the folders and clears their places if it can, or few jobs would be accepted.
+fn Day.plan_job(edit self, index: Size) -> List<FolderMove> {
+  var from: List<Text> = ["/a", "/b", "/c", "/d", "/a/b"], to = copy from
+  @rng.shuffle(edit from)
+  @rng.shuffle(edit to)
+  folders = List.filled_by(2 + @rng.below(2), at => FolderMove { from: from[at], to: to[at] })
+  for edit volume in @volumes { volume.mount() }
+  for folder in folders {
+    @volumes[index].make_folder(folder.from) catch Refusal(_) {}
+    @volumes[1 - index].remove_all(folder.to) catch Refusal(_) {}
+  }
+
+  folders
+}
+
+fn Day.start_job(edit self, index: Size) {
+  folders = @plan_job(index)
+  pulled = @rng.below(2)
+  operations = @rng.below(16)
+  @volumes[pulled].unplug_after(operations, @rng.below(1000))
+  batch = 1 + @rng.below(4)
+
+  var before = copy @volumes[index]
+  before.mount()
+  @volumes.edit_two(index, 1 - index, (edit source, edit target) => {
+    _ = move_folders(edit source, folders, edit target, batch, :split) catch _ {}
+    source.mount()
+    target.mount()
+  })
+
+  known = before.ids_shown()
+  id = @volumes[index].ids_shown().first_where(shown => not known.has(shown)) else return
+  direct = folders.map(folder => path_of(before.slot(folder.from).names()))
+  for path in direct { @offered[(id, path)] = papers_at(edit before, path) }
+  @jobs[id] = Job { source: index, nodes: Map.of(direct, path => (path, before.node_at(path))) }
+}
+
+fn Volume.ids_shown(self) -> List<MoveId> {
+  @pending_moves().map(move => move.id) + @receipts().map(receipt => receipt.id)
+}
+
+fn Day.clear_a_receipt(edit self, index: Size) {
+  edit volume = @volumes[index]
+  id = (@rng.choice(volume.receipts()) else return).id
+  volume.clear_receipt(id) catch Unplugged(_) { volume.mount() }
+  if not volume.ids_shown().has(id) { _ = @jobs.swap_remove(id) }
+}
+
+// Rules 7 and 9.
+fn Day.expect_each_job_is_told_truly(edit self) {
+  for id, edit job in @jobs {
+    source = @volumes[job.source]
+    if job.has_left is none and source.store.phase_of(id) != :offered {
+      stayed = job.nodes.count((path, node) => source.node_at(path) == node)
+      expect stayed == 0 or stayed == job.nodes.size
+      job.has_left = stayed == 0
+    }
+
+    pending = source.pending_moves().filter(move => move.id == id).map(move => move.from)
+    match source.receipts().filter(receipt => receipt.id == id) {
+      [] => expect pending == job.nodes.keys()
+      [receipt] => {
+        expect pending.is_empty() and receipt.folders.map(folder => folder.from) == job.nodes.keys()
+        expect job.has_left == (receipt.ending == :moved)
+      }
+      else => panic("a job has two receipts")
+    }
+  }
+
+  expect @volumes.all(volume => volume.receipts().all(receipt => @jobs.has(receipt.id)))
+}
+
 fn Day.act(edit self) {
   index = @rng.below(2)
   pulled = @rng.below(2)
   operations = @rng.below(24)
   @volumes[pulled].unplug_after(operations, @rng.below(1000))
   {
-    match @rng.below(16) {
-      0 => @volumes.edit_two(0, 1, (edit one, edit other) => { _ = recover(edit one, edit other) })
+    match @rng.below(if @has_jobs { 25 } else { 16 }) {
+      0 | 22..=24 =>
+        @volumes.edit_two(0, 1, (edit one, edit other) => { _ = recover(edit one, edit other) })
       1..=4 => @start_move(index)
+      16..=18 => @start_job(index)
+      19..=21 => @clear_a_receipt(index)
       else => @use_alone(index)
     }
   } catch _ {}  // It may be unplugged or refused, and the rules still have to hold.
@@ -153,18 +255,29 @@ fn Day.act(edit self) {
   @volumes[pulled].mount()
 }
 
-test "each volume holds what its records say, and leaks no space" (seed: Int) {
-  set_time_limit(120s)
-
+fn audit_a_day(seed: Int, has_jobs: Bool) {
   volumes = List.filled_by(2, _ => Volume.format(capacity, 2500))
-  var day = Day { rng: random.new(seed), volumes }
+  var day = Day { rng: random.new(seed), volumes, has_jobs }
   for _ in 0..100 {
     day.act()
     day.expect_each_holds_what_its_records_say()
+    day.expect_each_job_is_told_truly()
     for volume in day.volumes {
       volume.audit_nodes()
       volume.audit_space()
       volume.audit_disk()
     }
   }
+}
+
+test "each volume holds what its records say, and leaks no space" (seed: Int) {
+  set_time_limit(120s)
+
+  audit_a_day(seed, has_jobs: false)
+}
+
+test "the same holds when jobs are among the moves, and each job is told truly" (seed: Int) {
+  set_time_limit(120s)
+
+  audit_a_day(seed, has_jobs: true)
 }

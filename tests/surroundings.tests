@@ -2,6 +2,7 @@
 
 import random { Rng }
 import safemove { Refusal, Unplugged, Volume, move_folder, recover }
+import ./closing { run }
 import ./office { Office, look_at }
 
 // /box is the folder that moves.
@@ -82,6 +83,41 @@ test "nothing that's done around an interrupted move changes what arrives" (seed
       contents = start.read_file("/box{path}") catch Refusal(_) { continue }
       if contents.starts_with("the page in /box") {
         expect office.usb.read_file("/shelf/crate{path}") == contents
+      }
+    }
+  }
+}
+
+fn move_both(edit office: Office) {
+  _ = run(edit office, [("/bin", "/bin"), ("/box", "/shelf/crate")], :split)
+}
+
+test "links between a job's folders survive whatever is done around it" (seed: Int) {
+  set_time_limit(120s)
+
+  var rng = random.new(seed)
+  var office = Office { desk: Volume.format(4096, 9000), usb: Volume.format(4096, 9000) }
+  office.usb.make_folder("/shelf")
+  var links = fill(edit office.desk, edit rng).map(link => ("/box{link}", "/shelf/crate{link}"))
+  office.desk.make_folder("/bin")
+  office.desk.write_file("/bin/page", "the page in /bin")
+  office.desk.symlink("../bin", "/box/way")
+  for index in 0..20 {
+    office.desk.symlink(any_target(edit rng), "/bin/{index}")
+    links.push(("/bin/{index}", "/bin/{index}"))
+  }
+
+  rearrange(edit office.desk, edit rng)
+  var start = copy office.desk
+  expect office.interrupt(:usb, rng.below(6), seed, move_both)
+  rearrange(edit office.desk, edit rng)
+  expect office.recover() == [:moved, :moved]
+
+  for (from, to) in links {
+    for rest in ["", "/page"] {
+      contents = start.read_file("{from}{rest}") catch Refusal(_) { continue }
+      if contents.starts_with("the page in") {
+        expect office.usb.read_file("{to}{rest}") == contents
       }
     }
   }
