@@ -258,6 +258,9 @@ fn offer_for(
 }
 
 fn carry_out(edit source: Volume, edit target: Volume, offer: Intent, batch: BatchSectors) {
+  proved require offer.phase == :offered
+  claim if succeeds { mover.publish returned _ }
+
   source.store.record(offer)
   match mover.settle(edit source.store, edit target.store, offer.terms, batch) {
     :moved => {}
