@@ -14,6 +14,9 @@ pub type Volume { store: Store }
   claim every pub method except [mount, cancel_move] {
     identical(@store.intents, old @store.intents)
   }
+  claim every pub method except [mount, clear_receipt] {
+    identical(@store.receipts, old @store.receipts)
+  }
 
 spec fn keeps_hidden_nodes(was: Tree, now: Tree) -> Bool {
   every hidden: Set<NodeId> {

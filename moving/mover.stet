@@ -1,6 +1,6 @@
 // Carries out the protocol's steps on two stores.
 
-import ../storage/intent { Intent, MoveId, Phase, Progress, Terms }
+import ../storage/intent { Ending, Intent, MoveId, Phase, Progress, Terms }
 import ../storage/paths { FolderPath }
 import ../storage/refusal { Refusal }
 import ../storage/route { Slot, path_of, slot_at }
@@ -55,6 +55,17 @@ pub fn settle(
     fails or result is not :mismatched
   }
 
+  // Rule 9. However the call ends, a job is still unfinished or has one receipt, which is true.
+  spec is_job = (old source).has_unfinished(terms)
+  claim if is_job {
+    is_still_unfinished(old source, source, terms)
+      or has_true_receipt(old source, source, terms, was)
+  }
+
+  claim if is_job and succeeds and result is not :mismatched {
+    source.has_ended(old source, terms, ending_of(result))
+  }
+
   manifest = manifest_for(source, target, terms)
   var outcome: Outcome = if source.phase_of(terms.id) == :withdrawn {
     :retreated(source.intents[terms.id].refusal)
@@ -93,6 +104,17 @@ pub fn settle(
     invariant if outcome is :moved and (now.target == :published or now.are_absent()) {
       was.are_absent() or has_published(was)
     }
+
+    invariant if is_job {
+      source.has_ended(old source, terms, ending_of(outcome))
+        or is_still_unfinished(old source, source, terms)
+    }
+
+    invariant if is_job and now.source == :withdrawn {
+      outcome == :retreated(source.intents[terms.id].refusal)
+    }
+
+    invariant if is_job and outcome is :moved and now.source is none { has_published(was) }
 
     match next_step(source.phase_of(terms.id), target.phase_of(terms.id)) {
       :done => return outcome
@@ -150,6 +172,22 @@ spec fn has_kept_original(was: Records) -> Bool {
     and publish never called
 }
 
+spec fn ending_of(outcome: Outcome) -> Ending {
+  :retreated(refusal) = outcome else return :moved
+  :retreated(if refusal is some(reason) { :refused(reason) } else { :canceled })
+}
+
+pub spec fn is_still_unfinished(was: Store, now: Store, terms: Terms) -> Bool {
+  now.has_unfinished(terms) and now.receipts == was.receipts
+}
+
+// It says `moved` only if the target has shown its copy, and else the source never handed over.
+pub spec fn has_true_receipt(was: Store, now: Store, terms: Terms, start: Records) -> Bool {
+  now.receipts.last() is some(receipt)
+    and now.has_ended(was, terms, receipt.ending)
+    and if receipt.ending == :moved { has_published(start) } else { has_kept_original(start) }
+}
+
 fn take_step(
   edit source: Store,
   edit target: Store,
@@ -172,6 +210,24 @@ fn take_step(
   claim (hand_over returned _) == (succeeds and step == :hand_over)
   claim (publish called) == (step == :publish)
   claim if succeeds and step == :hand_over { source.phase_of(terms.id) == :handed_over }
+
+  // A job's record only goes when its receipt comes, and a retreat keeps its reason until then.
+  claim if (old source).has_unfinished(terms) {
+    if source.phase_of(terms.id) is not none {
+      is_still_unfinished(old source, source, terms)
+        and (was.source != :withdrawn or identical(source, old source))
+    } else if was.source == :withdrawn {
+      source.has_ended(
+        old source,
+        terms,
+        ending_of(:retreated((old source).intents[terms.id].refusal)),
+      )
+    } else {
+      source.has_ended(old source, terms, :moved)
+    }
+  }
+
+  claim if was.source is none { identical(source, old source) }
 
   // A copy starts from the manifest's first unit, and is only complete at its last.
   claim if was.target is none { copied(target, terms.id) == 0 }

@@ -6,7 +6,7 @@
 import bytes { Bytes }
 import uuid { Uuid }
 import ./disk { Disk, Traffic, Unplugged, sector_size, sectors_for }
-import ./intent { Intent, MoveId, Phase, Progress, Receipt }
+import ./intent { Ending, Intent, MoveId, Phase, Progress, Receipt, Terms }
 import ./journal { Journal }
 import ./paths { FolderPath, SeparatePaths, overlap }
 import ./refusal { Refusal }
@@ -158,6 +158,20 @@ pub spec fn Store.is_split_by(self, id: MoveId, file: NodeId) -> Bool {
   @intents.get(id) is some(pending) and pending.linked_outside.has(file)
 }
 
+// Whether this is the source of a job with these terms, and shows it as unfinished.
+pub spec fn Store.has_unfinished(self, terms: Terms) -> Bool {
+  terms.is_job
+    and @intents.get(terms.id) is some(pending)
+    and pending.terms == terms
+    and pending.phase is :offered | :withdrawn | :handed_over
+}
+
+// Whether a job's record has given way to one receipt, which comes after all the earlier ones.
+pub spec fn Store.has_ended(self, was: Store, terms: Terms, ending: Ending) -> Bool {
+  not @intents.has(terms.id)
+    and @receipts == was.receipts + [Receipt { id: terms.id, folders: terms.folders, ending }]
+}
+
 // Whether this is the same volume, with the same records of every move but one.
 pub spec fn Store.changed_only(self, was: Store, id: MoveId) -> Bool {
   @id == was.id and every other: MoveId {
@@ -209,7 +223,7 @@ pub fn Store.append(edit self, edit draft: Draft, file: NodeId, contents: [u8]) 
 }
 
 pub fn Store.commit(edit self, take draft: Draft) {
-  claim identical(@intents, old @intents)
+  claim identical(@intents, old @intents) and identical(@receipts, old @receipts)
   claim keeps_what_it_avoids(old draft.edits, old @tree, @tree)
 
   @save(Record { edits: draft.edits })
@@ -226,7 +240,7 @@ pub spec fn keeps_what_it_avoids(edits: [Edit], was: Tree, now: Tree) -> Bool {
 
 // Saves a move's intent record, in the same write as the draft.
 pub fn Store.record(edit self, take intent: Intent, take draft: Draft = Draft.new()) {
-  claim @changed_only(old self, intent.terms.id)
+  claim @changed_only(old self, intent.terms.id) and identical(@receipts, old @receipts)
   claim if fails Refusal(_) {
     identical(self, old self)
   } else {
@@ -240,7 +254,7 @@ pub fn Store.record(edit self, take intent: Intent, take draft: Draft = Draft.ne
 pub fn Store.advance(edit self, id: MoveId, phase: Phase, progress: Progress, take draft: Draft) {
   // The record's weight stays the same.
   require @phase_of(id) == :copying and phase is :copying | :complete
-  claim @changed_only(old self, id)
+  claim @changed_only(old self, id) and identical(@receipts, old @receipts)
   claim if fails Refusal(_) {
     identical(self, old self)
   } else {
@@ -253,12 +267,19 @@ pub fn Store.advance(edit self, id: MoveId, phase: Phase, progress: Progress, ta
 // Removes a move's intent record, and keeps any receipt, in the same write as the draft.
 pub fn Store.forget(edit self, id: MoveId, take draft: Draft = Draft.new()) {
   claim @changed_only(old self, id)
-  claim if fails Refusal(_) { identical(self, old self) } else { not @intents.has(id) }
+  claim if fails Refusal(_) {
+    identical(self, old self)
+  } else {
+    not @intents.has(id) and @has_receipts_after(:forget(id), old self)
+  }
 
   @save(Record { edits: draft.edits, move: :forget(id) })
 }
 
 pub fn Store.clear_receipt(edit self, id: MoveId) {
+  claim identical(@intents, old @intents) and keeps_what_it_avoids([], old @tree, @tree)
+  claim if fails Refusal(_) { identical(self, old self) } else { @has_cleared(id, old self) }
+
   if not @receipts.any(receipt => receipt.id == id) { fail Refusal.no_receipt }
   @save(Record { edits: [], move: :clear_receipt(id) })
 }
@@ -268,7 +289,9 @@ fn Store.save(edit self, record: Record) {
   claim if fails Refusal(_) {
     identical(self, old self)
   } else {
-    @has_intents_after(record, old self) and keeps_what_it_avoids(record.edits, old @tree, @tree)
+    @has_intents_after(record, old self)
+      and @has_receipts_after(record.move, old self)
+      and keeps_what_it_avoids(record.edits, old @tree, @tree)
   }
 
   // A change that succeeds has made its deciding write, and no write comes after that one.
@@ -299,9 +322,27 @@ spec fn Store.has_intents_after(self, record: Record, was: Store) -> Bool {
   }
 }
 
+spec fn Store.has_receipts_after(self, move: MoveChange, was: Store) -> Bool {
+  match move {
+    :forget(id) => if was.intents.get(id)?.receipt() is some(receipt) {
+      @receipts == was.receipts + [receipt]
+    } else {
+      identical(@receipts, was.receipts)
+    }
+    :clear_receipt(id) => @has_cleared(id, was)
+    :nothing | :put(_) | :advance(_, _, _) => identical(@receipts, was.receipts)
+  }
+}
+
+// Whether a receipt with this id is gone, and the others are as they were, in the same order.
+pub spec fn Store.has_cleared(self, id: MoveId, was: Store) -> Bool {
+  index = was.receipts.find_where(receipt => receipt.id == id) else return false
+  @receipts == was.receipts[..index] + was.receipts[index + 1..]
+}
+
 fn Store.apply(edit self, record: Record) {
   claim keeps_what_it_avoids(record.edits, old @tree, @tree)
-  claim @has_intents_after(record, old self)
+  claim @has_intents_after(record, old self) and @has_receipts_after(record.move, old self)
 
   for change in record.edits { @tree.apply(change, edit @space) }
 
