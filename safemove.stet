@@ -107,6 +107,22 @@ pub fn move_folders(
     holds_split_files(offering, terms, outside_links)
   }
 
+  // A job that's refused before it's recorded changes nothing, and one that succeeds has its
+  // receipt.
+  claim if fails Refusal(_) and mover.settle never called {
+    identical((source, target), (old source, old target))
+  }
+
+  claim before mover.settle(offering, _, terms, _) {
+    offering.has_unfinished(terms) and terms.folders.size == folders.size
+  }
+
+  claim if succeeds {
+    any mover.settle(_, _, terms, _) returned _ {
+      terms.id == result and source.store.has_ended(old source.store, terms, :moved)
+    }
+  }
+
   offer = offer_for(source, folders, target, outside_links, is_job: true)
   mover.check_fits(source.store, target.store, offer)
 
@@ -214,6 +230,11 @@ pub fn Volume.receipts(self) -> List<Receipt> fails Unplugged {
 
 // Removes a job's receipt, and gives back its room.
 pub fn Volume.clear_receipt(edit self, id: MoveId) fails Unplugged | Refusal {
+  claim if succeeds { @store.has_cleared(id, old @store) }
+  claim if not (old @store.receipts).any(receipt => receipt.id == id) {
+    fails and identical(self, old self)
+  }
+
   @store.check_mounted()
   @store.clear_receipt(id)
 }

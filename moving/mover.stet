@@ -66,6 +66,8 @@ pub fn settle(
     source.has_ended(old source, terms, ending_of(result))
   }
 
+  claim if succeeds and result is :retreated(none) { was.source == :withdrawn }
+
   manifest = manifest_for(source, target, terms)
   var outcome: Outcome = if source.phase_of(terms.id) == :withdrawn {
     :retreated(source.intents[terms.id].refusal)
@@ -114,6 +116,7 @@ pub fn settle(
       outcome == :retreated(source.intents[terms.id].refusal)
     }
 
+    invariant if outcome is :retreated(none) { was.source == :withdrawn }
     invariant if is_job and outcome is :moved and now.source is none { has_published(was) }
 
     match next_step(source.phase_of(terms.id), target.phase_of(terms.id)) {
@@ -406,6 +409,12 @@ spec fn does_all(edits: [Edit], tasks: [Task]) -> Bool {
 
 // The decisive write. It hides the originals, and records that the folders are the target's.
 fn hand_over(edit source: Store, terms: Terms) {
+  // Rule 7. One write takes every folder out of its place.
+  claim Store.record.calls.size <= 1
+  claim before Store.record(_, _, draft) {
+    every folder in terms.folders { draft.edits.has(held_slot(old source, folder.from).unlink()) }
+  }
+
   slots = terms.folders.map(folder => held_slot(source, folder.from))
   originals = slots.map(slot => slot.node else panic("an offered folder can't be removed"))
   hide = Draft.new(terms.hide(originals, source.tree.next_id) + slots.map(slot => slot.unlink()))
@@ -416,6 +425,15 @@ fn hand_over(edit source: Store, terms: Terms) {
 }
 
 fn publish(edit target: Store, terms: Terms) {
+  // Rule 7. One write puts each copy in its own place.
+  claim Store.record.calls.size <= 1
+  claim before Store.record(_, _, draft) {
+    every index in 0..terms.folders.size {
+      draft.edits.get(index) == held_slot(old target, terms.folders[index].to)
+        .link_to(progress_of(old target, terms).first_node + index)
+    }
+  }
+
   first_node = progress_of(target, terms).first_node
   var show = Draft.new()
   for index, folder in terms.folders {
