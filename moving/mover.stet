@@ -68,6 +68,8 @@ pub fn settle(
 
   claim if succeeds and result is :retreated(none) { was.source == :withdrawn }
 
+  claim keeps_receipts(old source, source) and keeps_receipts(old target, target)
+
   manifest = manifest_for(source, target, terms)
   var outcome: Outcome = if source.phase_of(terms.id) == :withdrawn {
     :retreated(source.intents[terms.id].refusal)
@@ -89,6 +91,7 @@ pub fn settle(
 
     invariant source.changed_only(old source, terms.id)
     invariant target.changed_only(old target, terms.id)
+    invariant keeps_receipts(old source, source) and keeps_receipts(old target, target)
 
     // The outcome so far is the one that the records are heading for.
     invariant outcome is not :mismatched
@@ -180,12 +183,14 @@ spec fn ending_of(outcome: Outcome) -> Ending {
   :retreated(if refusal is some(reason) { :refused(reason) } else { :canceled })
 }
 
-pub spec fn is_still_unfinished(was: Store, now: Store, terms: Terms) -> Bool {
+spec fn keeps_receipts(was: Store, now: Store) -> Bool { now.receipts.starts_with(was.receipts) }
+
+spec fn is_still_unfinished(was: Store, now: Store, terms: Terms) -> Bool {
   now.has_unfinished(terms) and now.receipts == was.receipts
 }
 
 // It says `moved` only if the target has shown its copy, and else the source never handed over.
-pub spec fn has_true_receipt(was: Store, now: Store, terms: Terms, start: Records) -> Bool {
+spec fn has_true_receipt(was: Store, now: Store, terms: Terms, start: Records) -> Bool {
   now.receipts.last() is some(receipt)
     and now.has_ended(was, terms, receipt.ending)
     and if receipt.ending == :moved { has_published(start) } else { has_kept_original(start) }
@@ -231,6 +236,7 @@ fn take_step(
   }
 
   claim if was.source is none { identical(source, old source) }
+  claim keeps_receipts(old source, source) and keeps_receipts(old target, target)
 
   // A copy starts from the manifest's first unit, and is only complete at its last.
   claim if was.target is none { copied(target, terms.id) == 0 }

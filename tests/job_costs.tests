@@ -1,8 +1,8 @@
 // The room that jobs and receipts take, and what a long list costs.
 
-import safemove { Refusal, Unplugged, Volume, move_folder, recover }
+import safemove { Outcome, Refusal, Unplugged, Volume, move_folder, recover }
 import ./closing { Job, endings, run }
-import ./office { Office, scan }
+import ./office { Office, Pulled, scan }
 
 fn small_office() -> Office {
   Office { desk: Volume.format(2048, 4000), usb: Volume.format(2048, 1_000_000) }
@@ -81,6 +81,22 @@ test "receipts and a full catalog can't stop a job that has begun from ending" {
   office.desk.mount()
   expect endings(office.desk).last()
     == if is_place_taken { :retreated(:refused(:exists(to))) } else { :moved }
+}
+
+test "full catalogs can't stop a job that has been copied" {
+  var start = Office { ..small_office(), usb: Volume.format(2048, 4000) }
+  job: Job = List.filled_by(10, index => ("/{index}", "/{index} {"long name ".repeat(5)}"))
+  for (from, _) in job { start.desk.make_folder(from) }
+
+  var moments =
+    start.interruptions_of(each(Pulled.all), 0, (edit both) => { _ = run(edit both, job) })
+  moments.retain(office => office.phases().1 == :complete)
+  expect moments.size > 0
+  for edit office in moments {
+    _ = fill_catalog(edit office.desk, "/more ")
+    _ = fill_catalog(edit office.usb, "/more ")
+    expect office.recover() == List.filled(10, Outcome.moved)
+  }
 }
 
 test "receipts can't stop a move that has begun onto their volume" {
