@@ -7,8 +7,8 @@
   could take for success.
 - **How long a list can leave a full volume?** One whose paths fit in the second `catalog_capacity`,
   since even a retreat needs its receipt. At worst, the catalog is full of empty folders and the job
-  takes them all. Then a folder's two paths can have about 50 bytes between them beyond its own
-  name. A job that needs more is refused with `catalog_full`, and has to be given in parts.
+  takes them all. Then a folder's two paths together can be about 50 bytes longer than its name.
+  A job that needs more is refused with `catalog_full`, and has to be given in parts.
 
 ## Rules that must always hold
 1. Unplugging either volume, at any moment, never loses a file.

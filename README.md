@@ -29,9 +29,11 @@ takes the ids of volumes and moves. For a longer story, build the demo:
 | Call | What it does |
 |-|-|
 | `move_folder(edit source, from, edit target, to)` | Moves a folder. It also takes `batch_sectors:` and `outside_links:`. |
+| `move_folders(edit source, folders, edit target)` | Moves several as one job, with the same options, and returns its id. |
 | `recover(edit one, edit other)` | Settles each unfinished move between two volumes, as `moved`, `retreated` or `mismatched`. |
 | `volume.pending_moves()` | Lists its unfinished moves, each with a path for reading what it keeps hidden. |
-| `volume.cancel_move(id)` | Calls a move off, on its source alone, if it hasn't been handed over. |
+| `volume.cancel_move(id)` | Calls a move or a job off, on its source alone, if it hasn't been handed over. |
+| `volume.receipts()`, `volume.clear_receipt(id)` | List what became of the jobs that ended on this source, and clear one's receipt. |
 | `Volume.format(capacity)` | Makes an empty volume in memory. For many small files, give a `catalog_capacity:` too. |
 | `unplug()`, `unplug_after(operations, seed)`, `mount()` | Pull the disk out, now or during a later call, and plug it back in. |
 | `make_folder`, `write_file`, `hard_link`, `symlink`, `remove_all` | Change a volume, whole or not at all. |
@@ -44,6 +46,37 @@ Hard links within the folder still share their contents after a move. Symbolic l
 lead to the same files, and are rewritten if they named its old place. A file that also has a hard
 link outside the folder stops the move, unless you pass `outside_links: :split`.
 
+## Jobs and receipts
+A job's folders all move or all stay, and its source can tell you later which it was.
+
+```stet
+folders = [
+  FolderMove { from: "/leases", to: "/fri/leases" },
+  FolderMove { from: "/invoices", to: "/fri/invoices" },
+]
+
+_ = safemove.move_folders(edit desk, folders, edit usb) catch Unplugged(_) { usb.mount() }
+_ = safemove.recover(edit desk, edit usb)
+
+for receipt in desk.receipts() {  // This doesn't need the disk.
+  match receipt.ending {
+    :moved => Console.print("{receipt.folders.size} folders moved")
+    :retreated(:canceled) => Console.print("canceled")
+    :retreated(:refused(reason)) => Console.print("they stayed, because {reason}")
+  }
+
+  desk.clear_receipt(receipt.id)
+}
+```
+A job is refused whole, with no receipt, if its list is empty, if a folder or a destination breaks a
+single move's rules, if two folders or two destinations overlap, or if the contents don't fit
+together. Once it's recorded, its source shows it in `pending_moves` or in `receipts` until you
+clear it, even if the call fails. Receipts take room, so clear them, or in time new jobs are refused
+with `catalog_full`. A single move leaves none.
+
+For links, a job's folders count as one. They can share files and link to each other, wherever each
+is going. `recover` and `pending_moves` give an entry for each folder, all with the job's id.
+
 ## How a move works
 | Step | Volume | What it saves, in one write |
 |-|-|-|
@@ -52,17 +85,22 @@ link outside the folder stops the move, unless you pass `outside_links: :split`.
 | 3 | target | A batch of up to 128 sectors and names, and how far the copy has come. This repeats. |
 | 4 | source | **The decisive write:** the folder is the target's, and the original is hidden. |
 | 5 | target | The folder's real name. |
-| 6 | source | The deletion of the original and of its record. |
+| 6 | source | The deletion of the original and of its record, and a job's receipt. |
 | 7 | target | The deletion of its record. |
 
 Recovery carries on from whichever step the two records show. Before step 4, a move retreats if it's
-canceled, or the target has lost the room or the place for it. After step 4 it can only finish.
+canceled, or the target has lost the room or the place for it. After step 4 it can only finish. A job
+takes the same steps, each for all of its folders at once.
 
 The disks lose or garble any sectors that weren't flushed when they're unplugged. They keep what was
 flushed, so wear and bit rot aren't simulated, and files' contents have no checksums.
 
 bench/main.stet times moves that are unplugged once. A gigabyte in 10,000 scans takes about a
-second, and so do 500,000 small files.
+second, and so do 500,000 small files. A job of 200,000 tiny folders takes 1.5 seconds, where one
+folder that holds them takes 0.6, and it writes 4% more.
+
+Disks that were written before there were jobs still open, and their moves resume. An earlier release
+can't read a disk that this one has changed.
 
 ## What's proved
 A claim about a call's result doesn't cover a call that panics. The claims are about the catalog
@@ -79,11 +117,25 @@ that a mounted volume has in memory. That it's the same after the next mount is 
 - A move that has a record is reported as `moved` only if the target has shown its copy, and as
   `retreated` only if the source never handed over. Neither leaves a record. It's `mismatched`
   exactly when the records contradict each other, and then neither volume is touched.
-- `move_folder` succeeds only if the target has shown its copy. After a `Refusal`, the source hasn't
-  handed over.
+- `move_folder` and `move_folders` succeed only if the target has shown its copy. After a `Refusal`,
+  the source hasn't handed over.
 - `recover` settles a move only between the two volumes that its record names.
 - Settling a move takes a bounded number of steps. That each step ends is only tested.
 - A move can't be canceled on its target, or once it has been handed over.
+
+**Jobs.** All that's proved of a move holds for a job.
+- The decisive write takes every folder in the job's record out of its place, and one write on the
+  target gives each copy its place. That the record has the paths that you gave is only tested.
+- A job that's refused before it's recorded leaves both volumes as they were. One that succeeds has
+  added one receipt, with the id that's returned, and it says `moved`.
+- However the settling of a job ends, its source either still shows it as unfinished, or has added
+  exactly one receipt, with its id and its folders, after the earlier ones. That says `moved` only
+  if the target has shown its copy, and `retreated` only if the source never handed over. If the
+  settling finishes, the receipt agrees with its outcome and reason. That recovery settles a job by
+  the same list that its source recorded is only tested.
+- Settling a move or a job never removes or changes a receipt, and no method of `Volume` does but
+  `mount` and `clear_receipt`. Clearing removes one receipt, with that id, and keeps the others in
+  order. It's refused if there's none.
 
 **The copy.** A move lists its work in units, one for each name and one for each sector.
 - The copy starts at the list's first unit, and `complete` is saved only at its last. Each batch
@@ -111,10 +163,14 @@ that a mounted volume has in memory. That it's the same after the next mount is 
   operation of a move, and again at every operation of its recovery. They also run overlapping moves
   at random, and safemove.tests audits both volumes after each call.
 - That a valid call is accepted, since refusing every call would meet most of the claims.
-- That links survive, whatever changes around the folder while its move is interrupted.
+- That links survive, within a folder or between a job's, whatever changes around them while the
+  move is interrupted.
 - That a folder can't be changed while it's being copied, and that a move gives back its sectors and
   its room in the catalog.
 - That a move leaves the hidden folders of other moves alone.
+- That a job is refused when it should be, that `receipts` and the reports spell out the records
+  rightly, and that a single move leaves no receipt.
+- That receipts fit in the catalog, can't stop a move that has begun, and give their room back.
 - That each interruption loses at most one batch of work, for folders of names, of contents and of
   both, with up to 40 interruptions in a row.
 
