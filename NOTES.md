@@ -1,14 +1,14 @@
 # Notes
 
 ## Open questions
-- **What if a job is recorded, and the target's catalog then fills up in the same call?** Only the
-  room for contents is checked first. So the job retreats and leaves its receipt, and `move_folders`
-  fails with the reason, as `move_folder` does. The alternative is to return the id, which a caller
-  could take for success.
-- **How long a list can leave a full volume?** One whose paths fit in the second `catalog_capacity`,
-  since even a retreat needs its receipt. At worst, the catalog is full of empty folders and the job
-  takes them all. Then a folder's two paths together can be about 50 bytes longer than its name.
-  A job that needs more is refused with `catalog_full`, and has to be given in parts.
+- **Should a sweep drop a whole hidden folder too?** The ticket asks for as much room as it can give,
+  but rule 3 outranks that, so it drops only copies that are incomplete. A target with a complete
+  copy can't tell whether the source has handed over, and then the move can't retreat. A source that
+  has handed over can't tell whether the copy will ever be shown. If both swept, the files would be
+  lost. So those keep their room until the volumes meet, and aren't among the ids that are returned.
+- **What if the target had refused a job before it swept it?** That takes a recovery that's unplugged
+  before it discards the copy. The ticket names only canceling as a reason that outlasts a sweep.
+  But a retreat keeps its first reason, so the receipt gives the refusal, such as `disk_full`.
 
 ## Rules that must always hold
 1. Unplugging either volume, at any moment, never loses a file.
@@ -24,6 +24,8 @@
 8. Links between a job's folders survive as links within one folder do.
 9. Once a job is recorded, its source tells me truly what became of it, until I clear the receipt.
    It shows the job either as unfinished or with one receipt, whatever is unplugged.
+10. Sweeping changes no visible file and no receipt.
+11. The bytes that a sweep reports are exactly what the volume's free space gains.
 
 Rules 1 to 5 hold for a job as if its folders were one.
 
@@ -33,8 +35,8 @@ Rules 1 to 5 hold for a job as if its folders were one.
 - A batch is 128 sectors, or 64 KiB, unless the caller says otherwise. A name or a symbolic link
   counts as one sector however long it is, so a batch of links of 4 KiB is 516 KiB. Saving a batch
   may also rewrite the target's catalog, which isn't counted, and is 6 MB for 200,000 files.
-- Recovery finishes a move if it can. It retreats only if the move was canceled, or the target can't
-  take the folder when its turn comes.
+- Recovery finishes a move if it can. It retreats only if the move was canceled or swept, or the
+  target can't take the folder when its turn comes.
 - One move doesn't wait for another to make room. Of those that are still being copied, the ones
   recorded on `recover`'s first volume go first. So a move onto a full disk may retreat just before
   a move off it frees the room, and finish if the arguments are swapped.
@@ -42,16 +44,17 @@ Rules 1 to 5 hold for a job as if its folders were one.
   those that retreated. So an empty report doesn't mean that a folder moved. Look for it, or for a
   job, read its receipt. A single move leaves none.
 - If the other volume is gone for good, or a move is `mismatched`, the hidden data keeps its space
-  and can be read, but nothing deletes it. A source that hasn't handed over can cancel. On one that
-  has, a split file stays held, so to change it, remove its outside name and write it again. A
-  target that hasn't shown its copy holds the destination and the folders above it for good.
+  and can be read. Only an incomplete copy can be deleted, by a sweep. A source that hasn't handed
+  over can cancel. On one that has, a split file stays held, so to change it, remove its outside
+  name and write it again. A target with a complete copy that it hasn't shown holds the destination
+  and the folders above it for good.
 - Between the decisive write and the target's next one, the folder is visible on neither volume.
 - If the source is unplugged before its intent is saved, the move never began, and recovery reports
   nothing. Call `move_folder` again.
 - `move_folder` doesn't resume a move, and refuses a folder that's already moving. Call `recover`.
 - A move never replaces or merges with what's at its destination, and the root can't be moved.
 - While a folder is being copied, the folders above it can't be removed or moved. The same goes for
-  those above its destination, once the target has recorded the move.
+  those above its destination, from when the target records the move, unless it's swept.
 - A file that a move splits can't be rewritten or linked to through its outside names, until the
   source has deleted its original or the move is canceled. Those names can still be removed.
 - A symbolic link that leads out of the folder, or into it from outside, is left as it is, so it may
@@ -75,6 +78,12 @@ The rules above hold for a job too, with all of its folders as "the folder".
 - A job is refused whole, with nothing changed and no receipt, if its list is empty, if a folder or
   a destination breaks a rule of a single move, if two folders or two destinations are the same or
   one is inside the other, or if the contents together don't fit in the target's free space.
+- Only the room for contents is checked first. If the target's catalog fills up once the job is
+  recorded, it retreats and leaves its receipt, and `move_folders` fails with the reason.
+- A job's paths have to fit in the second `catalog_capacity`, since even a retreat needs its receipt.
+  At worst, when it takes all the empty folders of a full catalog, a folder's two paths together can
+  be about 50 bytes longer than its name. A longer list is refused with `catalog_full`, and has to be
+  given in parts.
 - A destination inside another is refused as `missing`, since the folder above it doesn't exist yet.
 - If the target loses the room or the place for any folder, they all retreat. Canceling the job's id
   calls off all of it.
@@ -87,3 +96,18 @@ The rules above hold for a job too, with all of its folders as "the folder".
 - Receipts share the offers' second `catalog_capacity`, and a job sets its receipt's room aside as
   it starts. So they may get a new job or move off that volume refused, but stop nothing else.
 - Many folders cost about what one folder holding them all does.
+
+### Sweeping
+- Nothing is swept unless I ask. A sweep needs no other volume, and works on one that's full, of
+  contents or of names.
+- It drops each incomplete copy on the volume, even one that has no contents yet. A job's copy is
+  incomplete until all of its folders are there, and is swept as one.
+- It returns each swept id once, and the bytes freed. With nothing to sweep, it writes nothing.
+- If it's unplugged, each move is swept whole or not at all. The next sweep doesn't return those that
+  the first one swept, but `pending_moves` shows them.
+- A swept move's destinations are free at once. It's listed as `swept`, with no hidden path, and its
+  record keeps its room in the catalog until the volumes meet. If they never do, that's for good.
+- The source doesn't know of the sweep, so it holds its folders until they meet, or it cancels.
+- Recovery copies nothing of a swept move, and settles it before those that are still being copied.
+  It retreats with the reason `swept`, however often that's unplugged, and a job's receipt says so.
+  One that its source had canceled, before or after the sweep, is reported as canceled.
