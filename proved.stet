@@ -2,7 +2,7 @@
 // This file is only here for its proofs.
 //
 // A move starts sound, and each write keeps it so. The laws therefore hold after any number of
-// steps, cancellations and lost writes, in any order.
+// steps, cancellations, sweeps and lost writes, in any order.
 
 import ./moving/protocol { Records, can_follow, next_step }
 
@@ -33,7 +33,8 @@ pub spec fn World.after(self, now: Records) -> World {
 
 pub spec fn World.is_sound(self) -> Bool {
   match (@records.source, @records.target) {
-    (some(:offered | :withdrawn), none) => @source == :visible and @target == :nothing
+    (some(:offered | :withdrawn), none | some(:swept)) =>
+      @source == :visible and @target == :nothing
     (some(:offered | :withdrawn), some(:copying)) => @source == :visible and @target == :part
     (some(:offered | :withdrawn), some(:complete)) => @source == :visible and @target == :hidden
     (some(:handed_over), some(:complete)) => @source == :hidden and @target == :hidden
@@ -70,7 +71,8 @@ pub proof fn recovery_leaves_one_visible_folder(world: World) {
   claim if step == :done { world.source == :nothing or world.target == :nothing }
 }
 
-// This holds of any two records, even those of an out-of-date copy of a volume.
+// This holds of any two records, even those of an out-of-date copy of a volume. The one exception
+// is a sweep, which only drops a copy that's incomplete.
 pub proof fn nothing_is_deleted_unless_the_other_volume_says_so(world: World, now: Records) {
   require can_follow(world.records, now)
   claim if world.source != :nothing and world.after(now).source == :nothing {
@@ -79,5 +81,6 @@ pub proof fn nothing_is_deleted_unless_the_other_volume_says_so(world: World, no
 
   claim if world.target != :nothing and world.after(now).target == :nothing {
     world.records.source == :withdrawn
+      or (world.records.target == :copying and now.target == :swept)
   }
 }

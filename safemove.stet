@@ -56,6 +56,9 @@ pub data Recovered { id: MoveId, from: Text, to: Text, outcome: Outcome }
 // What became of a job. Its folders are in the order that they were given.
 pub data Receipt { id: MoveId, folders: List<FolderMove>, ending: Ending }
 
+// What a sweep dropped. A job's id is there once.
+pub data Swept { ids: List<MoveId>, freed_bytes: Size }
+
 // Moves the folder at `from` on the source, so that it becomes `to` on the target. Nothing may be
 // at `to` yet, and the folder that will hold it has to exist.
 //
@@ -182,7 +185,7 @@ pub fn Volume.pending_moves(self) -> List<PendingMove> fails Unplugged {
         phase: pending.phase,
         hidden_path: match pending.phase {
           :handed_over | :copying | :complete => "{hidden_prefix}{pending.terms.hidden_path(index)}"
-          :offered | :withdrawn | :published => none
+          :offered | :withdrawn | :published | :swept => none
         },
       })
     }
@@ -210,8 +213,25 @@ pub fn Volume.cancel_move(edit self, id: MoveId) fails Unplugged | Refusal {
   match pending.phase {
     :offered => mover.withdraw(edit @store, pending.terms, none)
     :withdrawn => {}
-    :handed_over | :copying | :complete | :published => fail Refusal.cannot_cancel
+    :handed_over | :copying | :complete | :published | :swept => fail Refusal.cannot_cancel
   }
+}
+
+// Drops the incomplete copies that interrupted moves and jobs have left on this volume, and frees
+// their destinations. Each stays in `pending_moves` as `swept`, and retreats at the next recovery.
+// If this is unplugged, each is swept whole or not at all.
+//
+// A hidden folder that's whole is kept, since only the other volume knows whether it's needed.
+pub fn Volume.sweep(edit self) -> Swept fails Unplugged {
+  free_before = @free_bytes()
+  var ids = List<MoveId>()
+  for id in @store.intents.keys() {
+    if @store.phase_of(id) != :copying { continue }
+    mover.sweep(edit @store, @store.intents[id].terms)
+    ids.push(id)
+  }
+
+  Swept { ids, freed_bytes: @free_bytes() - free_before }
 }
 
 // Returns the receipts of the jobs that left this volume or retreated to it, in the order that they

@@ -151,6 +151,15 @@ pub fn withdraw(edit source: Store, terms: Terms, take refusal: Refusal?) {
   })
 }
 
+// Drops an incomplete copy, which the target can do alone. The move can then only retreat.
+pub fn sweep(edit target: Store, terms: Terms) {
+  require target.phase_of(terms.id) == :copying
+
+  target.record(Intent { terms, phase: :swept }, unlink_hidden(terms)) catch Refusal(_) {
+    panic("a swept record takes less room than the one that it replaces")
+  }
+}
+
 spec fn records(source: Store, target: Store, id: MoveId) -> Records {
   Records { source: source.phase_of(id), target: target.phase_of(id) }
 }
@@ -162,9 +171,10 @@ spec fn work_left(source: Store, target: Store, id: MoveId, manifest: Manifest?)
     :accept => 6 + units
     :copy_batch => 5 + max(units - copied(target, id), 0)
     :hand_over => 4
-    :publish => 3
+    :publish | :refuse => 3
     :delete_original | :discard_copy => 2
-    :forget_on_source | :forget_on_target => 1
+    :forget_on_target => if source.phase_of(id) is none { 1 } else { 2 }
+    :forget_on_source => 1
     :done | :mismatch => 0
   }
 }
@@ -208,6 +218,7 @@ fn take_step(
 
   spec was = records(old source, old target, terms.id)
   spec step = next_step(was.source, was.target)
+  claim if target.phase_of(terms.id) == :swept { was.target == :swept }
   claim source.changed_only(old source, terms.id) and target.changed_only(old target, terms.id)
 
   // `settle` works out its outcome from these.
@@ -274,6 +285,7 @@ fn take_step(
     :hand_over => hand_over(edit source, terms)
     :publish => publish(edit target, terms)
     :delete_original => delete_hidden(edit source, terms)
+    :refuse => fail Refusal.swept
     :discard_copy => delete_hidden(edit target, terms)
     :forget_on_source => source.forget(terms.id)
     :forget_on_target => target.forget(terms.id)
@@ -284,7 +296,7 @@ fn take_step(
 // Returns none if the move is past copying.
 fn manifest_for(source: Store, target: Store, terms: Terms) -> Manifest? {
   offer = try source.intents.get(terms.id)
-  if offer.phase != :offered { return none }
+  if offer.phase != :offered or target.phase_of(terms.id) == :swept { return none }
   first_node = target.intents.get(terms.id)?.progress.first_node else target.tree.next_id
   manifest_of(source, offer, first_node)
 }
@@ -450,9 +462,9 @@ fn publish(edit target: Store, terms: Terms) {
   target.record(Intent { terms, phase: :published }, show)
 }
 
-fn delete_hidden(edit store: Store, terms: Terms) {
-  store.forget(terms.id, Draft.new([:unlink(hidden_root, terms.hidden_name())]))
-}
+fn delete_hidden(edit store: Store, terms: Terms) { store.forget(terms.id, unlink_hidden(terms)) }
+
+fn unlink_hidden(terms: Terms) -> Draft { Draft.new([:unlink(hidden_root, terms.hidden_name())]) }
 
 fn progress_of(target: Store, terms: Terms) -> Progress {
   target.intents.get(terms.id)?.progress else panic("the target has accepted the move")

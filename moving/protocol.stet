@@ -5,7 +5,8 @@
 //     target            copying … ▶ complete ──────────────▶ published ──────────▶ (none)
 //
 // `hand_over` is the decisive write. Until then the source can withdraw, and after it the move can
-// only finish.
+// only finish. The target can sweep a copy until it's complete, since the source can't have handed
+// over before that. It keeps the record, or the source would offer the folder again.
 
 import ../storage/intent { Phase }
 
@@ -15,6 +16,7 @@ pub type Step =
   | hand_over
   | publish
   | delete_original
+  | refuse
   | discard_copy
   | forget_on_source
   | forget_on_target
@@ -28,7 +30,9 @@ pub table next_step(source: Phase?, target: Phase?) -> Step {
   some(:handed_over) | some(:complete)                   => :publish
   some(:handed_over) | some(:published)                  => :delete_original
   none               | some(:published)                  => :forget_on_target
+  some(:offered)     | some(:swept)                      => :refuse
   some(:withdrawn)   | some(:copying) or some(:complete) => :discard_copy
+  some(:withdrawn)   | some(:swept)                      => :forget_on_target
   some(:withdrawn)   | none                              => :forget_on_source
   none               | none                              => :done
   // Only an out-of-date copy of a volume gets here. A record that's missing proves nothing then, so
@@ -42,10 +46,11 @@ pub spec data Records { source: Phase?, target: Phase? }
 pub spec fn Records.are_absent(self) -> Bool { @source is none and @target is none }
 
 // Whether one write can take the records from `was` to `now`. It may have been lost, it may be the
-// source's withdrawal, or it's the next step.
+// source's withdrawal or the target's sweep, or it's the next step.
 pub spec fn can_follow(was: Records, now: Records) -> Bool {
   now == was
     or (was.source == :offered and now == Records { ..was, source: :withdrawn })
+    or (was.target == :copying and now == Records { ..was, target: :swept })
     or match next_step(was.source, was.target) {
       :accept => now == Records { ..was, target: :copying }
       :copy_batch => now == Records { ..was, target: :complete }
@@ -53,6 +58,6 @@ pub spec fn can_follow(was: Records, now: Records) -> Bool {
       :publish => now == Records { ..was, target: :published }
       :delete_original | :forget_on_source => now == Records { ..was, source: none }
       :discard_copy | :forget_on_target => now == Records { ..was, target: none }
-      :done | :mismatch => false
+      :refuse | :done | :mismatch => false
     }
 }

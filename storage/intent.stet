@@ -45,6 +45,7 @@ pub type Phase =
   | copying      // Part of the folder is here, under a hidden name.
   | complete     // All of it is, and only the source knows whose it is.
   | published    // The folder is visible here. The source may still have the original to delete.
+  | swept        // The incomplete copy was dropped. The source may not know that yet.
 
 // How much of the folders the target has.
 pub data Progress {
@@ -98,7 +99,7 @@ pub fn Intent.receipt(self) -> Receipt? {
     (:handed_over, _) => :moved
     (:withdrawn, none) => :retreated(:canceled)
     (:withdrawn, some(refusal)) => :retreated(:refused(refusal))
-    (:offered | :copying | :complete | :published, _) => return none
+    (:offered | :copying | :complete | :published | :swept, _) => return none
   }
 
   Receipt { id: @terms.id, folders: @terms.folders, ending }
@@ -138,7 +139,7 @@ pub fn Intent.each_held<E>(self, visit: fn(FolderPath) fails E) fails E {
   match @phase {
     :offered => for folder in @terms.folders { visit(folder.from) }
     :copying | :complete => for folder in @terms.folders { visit(folder.to) }
-    :withdrawn | :handed_over | :published => {}
+    :withdrawn | :handed_over | :published | :swept => {}
   }
 }
 
@@ -148,7 +149,7 @@ pub fn Intent.weight(self) -> Size {
   names_to_come = match @phase {
     :offered => @terms.hide(List.filled(@terms.folders.size, 0), 0).sum(change => change.growth())
     :copying | :complete => @terms.folders.sum(folder => name_weight(folder.to[folder.to.size - 1]))
-    :withdrawn | :handed_over | :published => 0
+    :withdrawn | :handed_over | :published | :swept => 0
   }
 
   @terms.weight() + id_weight * @linked_outside.size + @inward_links.weight + names_to_come

@@ -17,6 +17,7 @@ pub type Refusal =
   | same_volume
   | cannot_cancel
   | no_receipt
+  | swept
 
 pub Refusal is Bytes  // A receipt can hold one.
 
@@ -38,6 +39,7 @@ pub Refusal is Shown {
       :same_volume => "the two volumes are copies of one volume"
       :cannot_cancel => "a move can only be canceled on its source, before it's handed over"
       :no_receipt => "the volume has no receipt with that id"
+      :swept => "the target swept its incomplete copy"
     }
   }
 }

@@ -1,0 +1,112 @@
+// Sweeping up what interrupted moves left on a volume.
+
+import safemove {
+  MoveId, PendingMove, Phase, Refusal, Swept, Unplugged, Volume, move_folder, recover,
+}
+import ./closing { add_scans }
+import ./office { Office, look_at, scan }
+
+const all_bytes = 1_024_000
+
+fn desk_with(folders: [Text], scan_size: Size) -> Volume {
+  var desk = Volume.format(all_bytes)
+  add_scans(edit desk, folders, scan_size)
+  desk
+}
+
+// Returns the office at the first moment when pulling the disk leaves this many more bytes on it.
+fn pulled_with(
+  start: Office,
+  saved: Size,
+  work: fn(edit Office) fails Unplugged | Refusal,
+) -> Office {
+  for office in start.interruptions_of(:usb, 0, work) {
+    if start.usb.free_bytes() - office.usb.free_bytes() == saved { return office }
+  }
+
+  panic("no batch ends there")
+}
+
+fn move_a(edit office: Office) { move_folder(edit office.desk, "/a", edit office.usb, "/a") }
+
+// The disk was pulled with 392,704 bytes of /a's scan of 800,000.
+fn half_moved() -> Office {
+  start = Office { desk: desk_with(["/a"], 800_000), usb: Volume.format(all_bytes) }
+  pulled_with(start, 392_704, move_a)
+}
+
+fn first_id(desk: Volume) -> MoveId { desk.pending_moves()[0].id }
+
+fn expect_nothing_to_sweep(edit volume: Volume) {
+  before = volume.traffic()
+  expect volume.sweep() == Swept { ids: [], freed_bytes: 0 }
+  expect volume.traffic() == before
+}
+
+test "sweeping a disk makes room for another desk's move" {
+  var office = half_moved(), second = desk_with(["/b"], 700_000)
+  expect move_folder(edit second, "/b", edit office.usb, "/b") fails :disk_full
+
+  expect office.usb.sweep() == Swept { ids: [first_id(office.desk)], freed_bytes: 392_704 }
+  expect office.usb.free_bytes() == all_bytes
+  office.usb.mount()
+  expect office.usb.free_bytes() == all_bytes
+
+  move_folder(edit second, "/b", edit office.usb, "/b")
+  expect office.usb.read_file("/b/scan") == scan(0, 700_000)
+}
+
+test "a swept move's place is free at once, and the move retreats when the volumes meet" {
+  var office = half_moved()
+  id = first_id(office.desk)
+  expect office.usb.make_folder("/a") fails :held("/a")
+
+  _ = office.usb.sweep()
+  expect office.usb.pending_moves()
+    == [PendingMove { id, from: "/a", to: "/a", phase: :swept, hidden_path: none }]
+  expect office.usb.list("hidden:").is_empty()
+  expect office.usb.cancel_move(id) fails :cannot_cancel
+  office.usb.make_folder("/a")
+
+  read_before = office.desk.traffic().bytes_read
+  report = recover(edit office.desk, edit office.usb)
+  expect report.map(move => (move.id, move.from, move.outcome)) == [(id, "/a", :retreated(:swept))]
+  expect "{report[0].outcome}" == "retreated, because the target swept its incomplete copy"
+  expect office.desk.traffic().bytes_read == read_before
+
+  expect office.desk.read_file("/a/scan") == scan(0, 800_000)
+  office.desk.write_file("/a/scan", "amended")
+  expect office.usb.list("/a").is_empty() and office.phases() == (none, none)
+}
+
+test "sweeping the source does nothing, and the move still finishes" {
+  var office = half_moved()
+  expect_nothing_to_sweep(edit office.desk)
+  expect office.recover() == [:moved] and office.usb.read_file("/a/scan") == scan(0, 800_000)
+}
+
+test "an unplugged volume can't be swept, even of nothing" {
+  office = half_moved()
+  var volume = each(office.desk, office.usb)
+  volume.unplug()
+  expect volume.sweep() fails Unplugged {}
+}
+
+// Rule 3. The disk can't tell the first two of these apart, nor the desk the second and third.
+const phases_with_whole_copies: List<(Phase?, Phase)> = [
+  (:offered, :complete),
+  (:handed_over, :complete),
+  (:handed_over, :published),
+  (none, :published),
+]
+
+test "a sweep keeps a complete copy, and an original that has been handed over" {
+  var start = Office.new()
+  (desk_phase, usb_phase) = each(phases_with_whole_copies)
+  var office = start.stopped_at(desk_phase, usb_phase)
+  expect_nothing_to_sweep(edit office.desk)
+  expect_nothing_to_sweep(edit office.usb)
+
+  expect office.recover() == [:moved]
+  expect look_at(edit office.usb, "/archive/2027") == look_at(edit start.desk, "/scans/jan")
+}
