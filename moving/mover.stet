@@ -13,7 +13,7 @@ pub type BatchSectors = Size where it >= 1
 
 pub type Outcome =
   | moved                // The folder is on the target.
-  | retreated(Refusal?)  // It's on the source. A single move has a reason only as it's refused.
+  | retreated(Refusal?)  // It's on the source. A single move only remembers the reason `swept`.
   | mismatched           // The volumes' records contradict each other, so nothing was touched.
 
 pub Outcome is Shown {
@@ -143,11 +143,11 @@ pub fn check_fits(source: Store, target: Store, offer: Intent) {
 pub fn withdraw(edit source: Store, terms: Terms, take refusal: Refusal?) {
   require source.phase_of(terms.id) == :offered
 
-  // Only a job's offer has set room aside for the reason.
+  // Only a job's offer has set room aside for a reason with a path.
   source.record(Intent {
     terms,
     phase: :withdrawn,
-    refusal: if terms.is_job { refusal } else { none },
+    refusal: if terms.is_job or refusal == :swept { refusal } else { none },
   })
 }
 

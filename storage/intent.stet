@@ -83,7 +83,7 @@ pub data Intent {
   linked_outside: Set<NodeId> = Set(),
   // Only an offer has these. They're as they were when it was made.
   inward_links: InwardLinks = InwardLinks {},
-  // Only a job that's withdrawn has this, and only if it wasn't canceled. It's for the receipt.
+  // Why a move was withdrawn, unless it was canceled. A single move only keeps `swept`.
   refusal: Refusal? = none,
 }
 

@@ -101,6 +101,7 @@ fn intent_for(name: Str, phase: Phase) -> Intent {
 test "an intent record is no larger than its weight" (name: Text, phase: Phase, large: Huge) {
   var store = small_store(), intent = intent_for(name, phase)
   intent.progress = Progress { first_node: large, copied: large }
+  intent.refusal = :swept
   for index in 0..name.size {
     intent.linked_outside.add(large + index)
     intent.inward_links.add(large + index, Way { folder: large * (index % 2), rest: name })

@@ -4,7 +4,7 @@ import safemove {
   MoveId, PendingMove, Phase, Refusal, Swept, Unplugged, Volume, move_folder, recover,
 }
 import ./closing { add_scans }
-import ./office { Office, look_at, scan }
+import ./office { Office, Pulled, look_at, scan }
 
 const all_bytes = 1_024_000
 
@@ -109,4 +109,48 @@ test "a sweep keeps a complete copy, and an original that has been handed over" 
 
   expect office.recover() == [:moved]
   expect look_at(edit office.usb, "/archive/2027") == look_at(edit start.desk, "/scans/jan")
+}
+
+fn sweep_disk(edit office: Office) { _ = office.usb.sweep() }
+
+fn recover_both(edit office: Office) { _ = recover(edit office.desk, edit office.usb) }
+
+test "a sweep that's unplugged is whole or not at all" {
+  start = half_moved()
+  var moments = List<Office>(), seen = Set<Int>()
+  for seed in 0..8 {
+    moments.append(start.interruptions_of(:usb, seed, sweep_disk))
+  }
+
+  for edit office in moments {
+    free = office.usb.free_bytes()
+    seen.add(free)
+    expect office.recover() == if free == all_bytes { [:retreated(:swept)] } else { [:moved] }
+
+    edit holder = if free == all_bytes { office.desk } else { office.usb }
+    expect holder.read_file("/a/scan") == scan(0, 800_000)
+  }
+
+  expect seen.keys().sorted() == [631_296, all_bytes]
+}
+
+test "a swept move retreats for that reason, however often its recovery is unplugged" {
+  set_time_limit(120s)
+
+  var start = half_moved()
+  sweep_disk(edit start)
+  var moments = start.interruptions_of(each(Pulled.all), each(0..8), recover_both)
+  for seed, first in copy moments {
+    for pulled in Pulled.all {
+      moments.append(first.interruptions_of(pulled, seed, recover_both))
+    }
+  }
+
+  original = scan(0, 800_000)
+  for edit office in moments {
+    is_pending = office.phases() != (none, none)
+    expect office.recover() == if is_pending { [:retreated(:swept)] } else { [] }
+    expect office.desk.read_file("/a/scan") == original and office.phases() == (none, none)
+    expect office.usb.list("/").is_empty() and office.usb.free_bytes() == all_bytes
+  }
 }
