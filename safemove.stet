@@ -340,8 +340,10 @@ fn moves_between(one: Store, other: Store) -> List<Terms> {
     if directions.has((terms.source, terms.target)) { moves[terms.id] = terms }
   }
 
-  moves.values()
-    .sorted_by(terms => one.phase_of(terms.id) == :offered or other.phase_of(terms.id) == :offered)
+  moves.values().sorted_by(terms => {
+    phases = [one.phase_of(terms.id), other.phase_of(terms.id)]
+    phases.has(:offered) and not phases.has(:swept)
+  })
 }
 
 fn check_pair(one: Volume, other: Volume) {

@@ -154,3 +154,16 @@ test "a swept move retreats for that reason, however often its recovery is unplu
     expect office.usb.list("/").is_empty() and office.usb.free_bytes() == all_bytes
   }
 }
+
+test "a swept move retreats in time to let go of a folder that an earlier move needs" {
+  var start = Office { desk: desk_with(["/a"], 800_000), usb: desk_with(["/in"], 1000) }
+  expect start.interrupt(:desk, 0, 0, (edit both) => {
+    move_folder(edit both.usb, "/in", edit both.desk, "/a/in")
+  })
+
+  var office = pulled_with(start, 65_024, move_a)
+  sweep_disk(edit office)
+  report = recover(edit office.usb, edit office.desk)
+  expect report.map(move => (move.from, move.outcome))
+    == [("/a", :retreated(:swept)), ("/in", :moved)]
+}
