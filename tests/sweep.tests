@@ -1,9 +1,10 @@
 // Sweeping up what interrupted moves left on a volume.
 
 import safemove {
-  MoveId, PendingMove, Phase, Refusal, Swept, Unplugged, Volume, move_folder, recover,
+  Ending, MoveId, Outcome, PendingMove, Phase, Receipt, Refusal, Swept, Unplugged, Volume,
+  move_folder, move_folders, recover,
 }
-import ./closing { add_scans }
+import ./closing { a_and_b, add_scans, endings, moves_of, names_in, run }
 import ./office { Office, Pulled, look_at, scan }
 
 const all_bytes = 1_024_000
@@ -166,4 +167,99 @@ test "a swept move retreats in time to let go of a folder that an earlier move n
   report = recover(edit office.usb, edit office.desk)
   expect report.map(move => (move.from, move.outcome))
     == [("/a", :retreated(:swept)), ("/in", :moved)]
+}
+
+// The disk was pulled with all of /a's scan and part of /b's.
+fn half_done_job() -> Office {
+  start = Office { desk: desk_with(["/a", "/b"], 300_000), usb: Volume.format(all_bytes) }
+  pulled_with(start, 392_192, (edit both) => { _ = run(edit both, a_and_b) })
+}
+
+type Canceled = not_at_all | before_sweep | after_sweep
+
+test "a job is swept as one, and its receipt says so unless it was canceled" {
+  var office = half_done_job()
+  id = first_id(office.desk)
+  canceled = each(Canceled.all)
+  if canceled == :before_sweep { office.desk.cancel_move(id) }
+  expect office.usb.sweep() == Swept { ids: [id], freed_bytes: 392_192 }
+  if canceled == :after_sweep { office.desk.cancel_move(id) }
+  expect office.usb.pending_moves().map(move => (move.to, move.phase, move.hidden_path))
+    == [("/a", :swept, none), ("/b", :swept, none)]
+
+  outcome: Outcome = if canceled == :not_at_all { :retreated(:swept) } else { :retreated(none) }
+  ending: Ending = :retreated(if canceled == :not_at_all { :refused(:swept) } else { :canceled })
+  expect recover(edit office.desk, edit office.usb).map(move => (move.from, move.outcome))
+    == [("/a", outcome), ("/b", outcome)]
+  expect office.desk.receipts() == [Receipt { id, folders: moves_of(a_and_b), ending }]
+  expect office.usb.receipts().is_empty()
+
+  _ = run(edit office, a_and_b)
+  expect office.usb.read_file("/a/scan") == scan(0, 300_000)
+  expect office.usb.read_file("/b/scan") == scan(1, 300_000)
+  expect office.desk.list("/").is_empty()
+}
+
+test "a swept job gets one receipt, wherever its recovery is unplugged" {
+  var start = half_done_job()
+  sweep_disk(edit start)
+  var moments = start.interruptions_of(each(Pulled.all), each(0..8), recover_both)
+  for edit office in moments {
+    expect office.desk.pending_moves().is_empty() == (office.desk.receipts().size == 1)
+    expect office.recover().all(outcome => outcome == :retreated(:swept))
+    expect endings(office.desk) == [:retreated(:refused(:swept))]
+    expect names_in(office.desk, "/") == ["a", "b"] and office.phases() == (none, none)
+  }
+}
+
+test "a job that was refused before it was swept keeps its first reason" {
+  var start = half_done_job()
+  start.usb.write_file("/filler", scan(9, start.usb.free_bytes()))
+  moments = start.interruptions_of(:usb, 0, recover_both)
+  var office = copy try moments.first_where(moment => moment.phases() == (:withdrawn, :copying))
+
+  expect office.usb.sweep().freed_bytes == 392_192
+  expect office.recover() == List.filled(2, Outcome.retreated(:disk_full))
+  expect endings(office.desk) == [:retreated(:refused(:disk_full))]
+}
+
+// Two desks have each left 65,024 bytes on a disk that has /old/scan and a receipt of its own.
+fn shared_disk() -> (Volume, Set<MoveId>) {
+  var usb = desk_with(["/old", "/out"], 100_000), ids = Set<MoveId>()
+  var elsewhere = Volume.format(all_bytes)
+  _ = move_folders(edit usb, moves_of([("/out", "/out")]), edit elsewhere)
+  for path in ["/a", "/b"] {
+    office = pulled_with(Office { desk: desk_with([path], 300_000), usb }, 65_024, (edit both) => {
+      move_folder(edit both.desk, path, edit both.usb, path)
+    })
+
+    ids.add(first_id(office.desk))
+    usb = office.usb
+  }
+
+  (usb, ids)
+}
+
+test "one sweep drops what two desks left, and changes no file or receipt" {
+  (start, ids) = shared_disk()
+  var usb = copy start
+  before = look_at(edit usb, "/")
+
+  swept = usb.sweep()
+  expect swept.ids.size == 2 and Set.of(swept.ids) == ids and swept.freed_bytes == 130_048
+  expect look_at(edit usb, "/") == before and usb.read_file("/old/scan") == scan(0, 100_000)
+  expect usb.receipts() == start.receipts() and usb.receipts().size == 1
+  expect usb.free_bytes() == 923_648
+  expect_nothing_to_sweep(edit usb)
+}
+
+test "a sweep of two moves that's unplugged leaves the rest to the next" {
+  var usb = shared_disk().0
+  usb.unplug_after(each(0..6), each(0..8))
+  expect usb.sweep() fails Unplugged {}
+
+  usb.mount()
+  left = usb.pending_moves().filter(move => move.phase == :copying).map(move => move.id)
+  expect usb.sweep() == Swept { ids: left, freed_bytes: 65_024 * left.size }
+  expect usb.free_bytes() == 923_648
 }
