@@ -231,3 +231,12 @@ test "a move that the release before jobs began can be finished" {
   expect target.read(page) == "signed".bytes
   expect source.tree.child(root, "a") is none and source.free_sectors() == 2
 }
+
+test "a copy that the release before jobs began can be swept" {
+  var source = mounted(old_source), target = mounted(old_target)
+  terms = source.intents.values()[0].terms
+  mover.sweep(edit target, terms)
+  target.mount()
+  expect target.free_sectors() == 2
+  expect mover.settle(edit source, edit target, terms, 2) == :retreated(:swept)
+}

@@ -53,6 +53,16 @@ pub fn interrupted_office() -> Office {
   office
 }
 
+// Makes empty folders until the catalog is full, and returns their paths.
+pub fn fill_catalog(edit volume: Volume, prefix: Str) -> List<Text> {
+  var paths = List<Text>()
+  loop {
+    path = "{prefix}{paths.size}"
+    volume.make_folder(path) catch :catalog_full { return paths }
+    paths.push(path)
+  }
+}
+
 pub fn names_in(volume: Volume, path: Str) -> List<Text> {
   volume.list(path).map(entry => entry.name)
 }

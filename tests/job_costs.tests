@@ -1,21 +1,11 @@
 // The room that jobs and receipts take, and what a long list costs.
 
 import safemove { Outcome, Refusal, Unplugged, Volume, move_folder, recover }
-import ./closing { Job, endings, run }
+import ./closing { Job, endings, fill_catalog, run }
 import ./office { Office, Pulled, scan }
 
 fn small_office() -> Office {
   Office { desk: Volume.format(2048, 4000), usb: Volume.format(2048, 1_000_000) }
-}
-
-// Makes empty folders until the catalog is full, and returns their paths.
-fn fill_catalog(edit volume: Volume, prefix: Str) -> List<Text> {
-  var paths = List<Text>()
-  loop {
-    path = "{prefix}{paths.size}"
-    volume.make_folder(path) catch :catalog_full { return paths }
-    paths.push(path)
-  }
 }
 
 // Runs jobs until one is refused, and returns how many ended.

@@ -4,7 +4,7 @@ import safemove {
   Ending, MoveId, Outcome, PendingMove, Phase, Receipt, Refusal, Swept, Unplugged, Volume,
   move_folder, move_folders, recover,
 }
-import ./closing { a_and_b, add_scans, endings, moves_of, names_in, run }
+import ./closing { a_and_b, add_scans, endings, fill_catalog, moves_of, names_in, run }
 import ./office { Office, Pulled, look_at, scan }
 
 const all_bytes = 1_024_000
@@ -262,4 +262,60 @@ test "a sweep of two moves that's unplugged leaves the rest to the next" {
   left = usb.pending_moves().filter(move => move.phase == :copying).map(move => move.id)
   expect usb.sweep() == Swept { ids: left, freed_bytes: 65_024 * left.size }
   expect usb.free_bytes() == 923_648
+}
+
+test "a volume that's full of names, or of contents too, can be swept" {
+  var office = half_moved()
+  if each(false, true) {
+    office.usb.write_file("/filler", scan(9, office.usb.free_bytes()))
+  }
+
+  expect fill_catalog(edit office.usb, "/").size > 100
+  before = look_at(edit office.usb, "/")
+
+  expect office.usb.sweep() == Swept { ids: [first_id(office.desk)], freed_bytes: 392_704 }
+  office.usb.mount()
+  expect look_at(edit office.usb, "/") == before
+  expect office.recover() == [:retreated(:swept)]
+}
+
+test "a volume can be swept while its own offer has taken the catalog past full" {
+  var office = half_moved(), away = Volume.format(0, 1_000_000)
+  paths = fill_catalog(edit office.usb, "/")
+  away.unplug_after(0)
+  job = moves_of(paths.map(path => (path, path)))
+  expect move_folders(edit office.usb, job, edit away) fails Unplugged {}
+
+  expect office.usb.sweep() == Swept { ids: [first_id(office.desk)], freed_bytes: 392_704 }
+  office.usb.mount()
+  expect office.usb.pending_moves().count(move => move.phase == :offered) == paths.size
+}
+
+test "wherever a copy was cut short, a sweep gives back all of its room" {
+  var start = Office.new(), fresh = Office.new()
+  room_for_names = fill_catalog(edit fresh.usb, "/").size
+  var moments = start.interruptions(each(Pulled.all), each(0..4))
+  moments.retain(office => office.phases().1 == :copying)
+  expect moments.any(office => office.usb.free_bytes() == start.usb.free_bytes())
+
+  for edit office in moments {
+    freed_bytes = start.usb.free_bytes() - office.usb.free_bytes()
+    expect office.usb.sweep() == Swept { ids: [first_id(office.desk)], freed_bytes }
+    expect office.recover() == [:retreated(:swept)]
+    expect look_at(edit office.desk, "/") == look_at(edit start.desk, "/")
+    expect look_at(edit office.usb, "/") == look_at(edit start.usb, "/")
+    expect fill_catalog(edit office.usb, "/").size == room_for_names
+  }
+}
+
+test "an out-of-date copy of the target that's swept is no reason to delete the original" {
+  var start = half_moved()
+  moments = start.interruptions_of(:usb, 0, recover_both)
+  now = try moments.first_where(office => office.phases() == (:handed_over, :complete))
+  var mixed = Office { desk: now.desk, usb: start.usb }
+  sweep_disk(edit mixed)
+
+  expect mixed.recover() == [:mismatched]
+  hidden = try mixed.desk.pending_moves()[0].hidden_path
+  expect mixed.desk.read_file("{hidden}/scan") == scan(0, 800_000)
 }
