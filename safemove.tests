@@ -96,13 +96,21 @@ fn papers_at(edit volume: Volume, top: Str) -> Papers? {
 // folders' nodes were gone from their paths when it stopped being an offer.
 data Job { source: Size, nodes: Map<Text, NodeId?>, has_left: Bool? = none }
 
+// Each mix has the calls of the one before it too.
+table Mix | choices: Int {
+  moves   | 16
+  jobs    | 25
+  sweeps  | 29
+}
+
 // `offered` has each folder as it was when its move began.
 data Day {
   rng: Rng,
   volumes: List<Volume>,
-  has_jobs: Bool,
+  mix: Mix,
   offered: Map<(MoveId, Text), Papers?> = Map(),
   jobs: Map<MoveId, Job> = Map(),
+  swept: Set<MoveId> = Set(),
 }
 
 // This is what the laws in proved.stet take as given.
@@ -212,6 +220,39 @@ fn Day.clear_a_receipt(edit self, index: Size) {
   if not volume.ids_shown().has(id) { _ = @jobs.swap_remove(id) }
 }
 
+// Rules 10 and 11, even if the sweep is unplugged. Other moves' hidden folders are audited later.
+fn Day.sweep(edit self, index: Size) {
+  edit volume = @volumes[index]
+  var before = copy volume
+  before.mount()
+  report = some(volume.sweep()) catch Unplugged(_) { none }
+  volume.mount()
+  expect look_at(edit volume, "/") == look_at(edit before, "/")
+  expect volume.receipts() == before.receipts()
+
+  ids = volume.ids_in(:swept).difference(before.ids_in(:swept))
+  expect before.ids_in(:copying).has_all(ids)
+  @swept.add_all(ids)
+
+  swept = report else return
+  expect ids == before.ids_in(:copying) and swept.ids.sorted() == ids.keys().sorted()
+  expect swept.freed_bytes == volume.free_bytes() - before.free_bytes()
+}
+
+fn Volume.ids_in(self, phase: Phase) -> Set<MoveId> {
+  Set.of(@pending_moves().filter(move => move.phase == phase).map(move => move.id))
+}
+
+// Only a sweep makes a move swept, and then it never starts again.
+fn Day.expect_swept_moves_retreat(self) {
+  for volume in @volumes {
+    expect @swept.has_all(volume.ids_in(:swept))
+    for id in @swept {
+      expect volume.store.phase_of(id) is none | some(:offered | :withdrawn | :swept)
+    }
+  }
+}
+
 // Rules 7 and 9.
 fn Day.expect_each_job_is_told_truly(edit self) {
   for id, edit job in @jobs {
@@ -242,12 +283,13 @@ fn Day.act(edit self) {
   operations = @rng.below(24)
   @volumes[pulled].unplug_after(operations, @rng.below(1000))
   {
-    match @rng.below(if @has_jobs { 25 } else { 16 }) {
+    match @rng.below(@mix.choices) {
       0 | 22..=24 =>
         @volumes.edit_two(0, 1, (edit one, edit other) => { _ = recover(edit one, edit other) })
       1..=4 => @start_move(index)
       16..=18 => @start_job(index)
       19..=21 => @clear_a_receipt(index)
+      25..=28 => @sweep(index)
       else => @use_alone(index)
     }
   } catch _ {}  // It may be unplugged or refused, and the rules still have to hold.
@@ -255,13 +297,14 @@ fn Day.act(edit self) {
   @volumes[pulled].mount()
 }
 
-fn audit_a_day(seed: Int, has_jobs: Bool) {
+fn audit_a_day(seed: Int, mix: Mix) {
   volumes = List.filled_by(2, _ => Volume.format(capacity, 2500))
-  var day = Day { rng: random.new(seed), volumes, has_jobs }
+  var day = Day { rng: random.new(seed), volumes, mix }
   for _ in 0..100 {
     day.act()
     day.expect_each_holds_what_its_records_say()
     day.expect_each_job_is_told_truly()
+    day.expect_swept_moves_retreat()
     for volume in day.volumes {
       volume.audit_nodes()
       volume.audit_space()
@@ -273,11 +316,17 @@ fn audit_a_day(seed: Int, has_jobs: Bool) {
 test "each volume holds what its records say, and leaks no space" (seed: Int) {
   set_time_limit(120s)
 
-  audit_a_day(seed, has_jobs: false)
+  audit_a_day(seed, :moves)
 }
 
 test "the same holds when jobs are among the moves, and each job is told truly" (seed: Int) {
   set_time_limit(120s)
 
-  audit_a_day(seed, has_jobs: true)
+  audit_a_day(seed, :jobs)
+}
+
+test "the same holds when volumes are swept, and a sweep drops just what it reports" (seed: Int) {
+  set_time_limit(120s)
+
+  audit_a_day(seed, :sweeps)
 }

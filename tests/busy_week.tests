@@ -1,4 +1,5 @@
-// Three volumes and many overlapping moves, with unplugging, edits and cancellations at random.
+// Three volumes and many overlapping moves, with unplugging, edits, cancellations and sweeps at
+// random.
 //
 // Each parcel is a folder that's moved about, even into other parcels. What it has to arrive with
 // is in a subfolder whose name is its own, so it can be found wherever it has got to.
@@ -138,13 +139,15 @@ fn Week.expect_nothing_lost(edit self) {
   }
 }
 
-test "no parcel is lost, doubled or damaged in a week of hasty unplugging" (seed: Int) {
-  set_time_limit(120s)
-
+fn live_through_a_week(seed: Int, has_sweeps: Bool) {
   var week = Week.new(seed)
   for _ in 0..60 {
     week.act() catch _ {}  // It may be unplugged or refused, and the rules still have to hold.
-    for edit volume in week.volumes { volume.mount() }
+    for edit volume in week.volumes {
+      volume.mount()
+      if has_sweeps and week.rng.below(4) == 0 { _ = volume.sweep() }
+    }
+
     week.expect_nothing_lost()
   }
 
@@ -160,4 +163,16 @@ test "no parcel is lost, doubled or damaged in a week of hasty unplugging" (seed
     for entry in volume.list("/") { volume.remove_all("/{entry.name}") }
     expect volume.free_bytes() == capacity and volume.list("hidden:").is_empty()
   }
+}
+
+test "no parcel is lost, doubled or damaged in a week of hasty unplugging" (seed: Int) {
+  set_time_limit(120s)
+
+  live_through_a_week(seed, has_sweeps: false)
+}
+
+test "nor when any of the volumes may be swept at any time" (seed: Int) {
+  set_time_limit(120s)
+
+  live_through_a_week(seed, has_sweeps: true)
 }
