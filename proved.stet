@@ -71,6 +71,14 @@ pub proof fn recovery_leaves_one_visible_folder(world: World) {
   claim if step == :done { world.source == :nothing or world.target == :nothing }
 }
 
+// Once a move is swept, each write leaves it swept, withdrawn or ended, with the folder in place.
+pub proof fn a_swept_move_can_only_retreat(world: World, now: Records) {
+  require world.is_sound() and can_follow(world.records, now)
+  require world.records.target == :swept or world.records.source == :withdrawn
+  claim now.target == :swept or now.source == :withdrawn or now.are_absent()
+  claim world.after(now).source == :visible and world.after(now).target != :visible
+}
+
 // This holds of any two records, even those of an out-of-date copy of a volume. The one exception
 // is a sweep, which only drops a copy that's incomplete.
 pub proof fn nothing_is_deleted_unless_the_other_volume_says_so(world: World, now: Records) {

@@ -223,12 +223,37 @@ pub fn Volume.cancel_move(edit self, id: MoveId) fails Unplugged | Refusal {
 //
 // A hidden folder that's whole is kept, since only the other volume knows whether it's needed.
 pub fn Volume.sweep(edit self) -> Swept fails Unplugged {
+  spec was = old @store
+
+  // Rule 11.
+  claim if succeeds {
+    result.freed_bytes == 512 * (@store.free_sectors() - was.free_sectors())
+  }
+
+  claim if every id: MoveId { was.phase_of(id) != :copying } { identical(self, old self) }
+
+  // Rule 3. Even if it's unplugged, the only records that change are those of incomplete copies.
+  claim if was.files_records_by_id() { @store.has_only_swept(was) }
+
+  // It returns each incomplete copy's id once, and has swept them all.
+  claim if succeeds {
+    every id: MoveId {
+      result.ids.count(swept => swept == id) == (if was.phase_of(id) == :copying { 1 } else { 0 })
+    }
+  }
+
+  claim if succeeds and was.files_records_by_id() {
+    every id in result.ids { @store.phase_of(id) == :swept }
+  }
+
   free_before = @free_bytes()
-  var ids = List<MoveId>()
-  for id in @store.intents.keys() {
-    if @store.phase_of(id) != :copying { continue }
+  ids = @store.intents.keys().filter(id => @store.phase_of(id) == :copying)
+  for index, id in ids {
+    invariant if was.files_records_by_id() {
+      @store.has_only_swept(was) and every done in ids[..index] { @store.phase_of(done) == :swept }
+    }
+
     mover.sweep(edit @store, @store.intents[id].terms)
-    ids.push(id)
   }
 
   Swept { ids, freed_bytes: @free_bytes() - free_before }

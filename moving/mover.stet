@@ -68,6 +68,17 @@ pub fn settle(
 
   claim if succeeds and result is :retreated(none) { was.source == :withdrawn }
 
+  // A swept move copies nothing and retreats for that reason. Settling never sweeps one.
+  claim if was.target == :swept {
+    accept never called and copy_batch never called and hand_over never called
+  }
+
+  claim if succeeds and was.source == :offered and was.target == :swept {
+    result == :retreated(:swept)
+  }
+
+  claim if target.phase_of(terms.id) == :swept { was.target == :swept }
+
   claim keeps_receipts(old source, source) and keeps_receipts(old target, target)
 
   manifest = manifest_for(source, target, terms)
@@ -121,6 +132,18 @@ pub fn settle(
 
     invariant if outcome is :retreated(none) { was.source == :withdrawn }
     invariant if is_job and outcome is :moved and now.source is none { has_published(was) }
+
+    invariant if now.target == :swept { was.target == :swept }
+    invariant if was.target == :swept {
+      accept never called
+        and copy_batch never called
+        and hand_over never called
+        and (now == was or outcome is :retreated(_))
+    }
+
+    invariant if was.source == :offered and was.target == :swept {
+      now == was or outcome == :retreated(:swept)
+    }
 
     match next_step(source.phase_of(terms.id), target.phase_of(terms.id)) {
       :done => return outcome

@@ -179,6 +179,21 @@ pub spec fn Store.changed_only(self, was: Store, id: MoveId) -> Bool {
   }
 }
 
+// Whether each record is kept under its own id. That comes from the disk, so it's only tested.
+pub spec fn Store.files_records_by_id(self) -> Bool {
+  every id, pending in @intents { pending.terms.id == id }
+}
+
+// Whether each record is as it was, or was `copying` and is now `swept`, with the same terms.
+pub spec fn Store.has_only_swept(self, was: Store) -> Bool {
+  every id: MoveId {
+    identical(@intents.get(id), was.intents.get(id))
+      or (was.phase_of(id) == :copying
+        and @phase_of(id) == :swept
+        and @intents.get(id)?.terms == was.intents.get(id)?.terms)
+  }
+}
+
 pub fn Store.read(edit self, contents: Contents) -> List<u8> {
   var buffer = List<u8>()
   buffer.reserve(contents.size)
