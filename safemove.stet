@@ -12,7 +12,7 @@ import ./storage/intent { Intent, Pair, Terms }
 import ./storage/refusal
 import ./storage/route { Slot, hidden_prefix, locate, path_of, resolve, resolve_to_read }
 import ./storage/store { Draft, Store }
-import ./storage/tree { NodeId, Tree }
+import ./storage/tree { Branches, NodeId, Tree }
 
 // The failure of a call that needed a volume which was unplugged. The call may have taken effect.
 pub type Unplugged = disk.Unplugged
@@ -235,6 +235,9 @@ pub fn Volume.sweep(edit self) -> Swept fails Unplugged {
   // Rule 3. Even if it's unplugged, the only records that change are those of incomplete copies.
   claim if was.files_records_by_id() { @store.has_only_swept(was) }
 
+  // Rules 3 and 10. Nothing changes but what's under those copies' hidden names.
+  claim if was.files_records_by_id() { drops_only_incomplete_copies(was, @store.tree) }
+
   // It returns each incomplete copy's id once, and has swept them all.
   claim if succeeds {
     every id: MoveId {
@@ -252,6 +255,8 @@ pub fn Volume.sweep(edit self) -> Swept fails Unplugged {
     invariant if was.files_records_by_id() {
       @store.has_only_swept(was) and every done in ids[..index] { @store.phase_of(done) == :swept }
     }
+
+    invariant if was.files_records_by_id() { drops_only_incomplete_copies(was, @store.tree) }
 
     mover.sweep(edit @store, @store.intents[id].terms)
   }
@@ -332,6 +337,16 @@ fn carry_out(edit source: Volume, edit target: Volume, offer: Intent, batch: Bat
     :moved => {}
     :retreated(some(reason)) => fail reason
     :retreated(none) | :mismatched => panic("only this call has seen the move")
+  }
+}
+
+spec fn drops_only_incomplete_copies(was: Store, now: Tree) -> Bool {
+  every branches: Branches {
+    if was.tree.encloses(branches) and every _, pending in was.intents {
+      pending.phase != :copying or branches.names.has(pending.terms.hidden_name())
+    } {
+      now.has_kept_all_but(was.tree, branches)
+    }
   }
 }
 

@@ -9,7 +9,7 @@ pub type Traffic = disk.Traffic
 // effect whole or not at all, and is safe from unplugging once it has returned.
 pub type Volume { store: Store }
   // Rule 3, for each call on a lone volume, and any that's added later. `mount` reads all this back
-  // from the disk, and claims that it writes nothing. `sweep` drops incomplete copies.
+  // from the disk, and claims that it writes nothing. `sweep` claims just what it may drop.
   claim every pub method except [mount, sweep] { keeps_hidden_nodes(old @store.tree, @store.tree) }
   claim every pub method except [mount, cancel_move, sweep] {
     identical(@store.intents, old @store.intents)

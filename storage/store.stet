@@ -12,7 +12,7 @@ import ./paths { FolderPath, SeparatePaths, overlap }
 import ./refusal { Refusal }
 import ./route { Route, path_of }
 import ./space { FreeSpace }
-import ./tree { Contents, Edit, NodeId, Tree }
+import ./tree { Branches, Contents, Edit, NodeId, Tree }
 
 // Anything less has too little room for an empty volume's own records.
 pub type CatalogCapacity = Size where it >= 1024
@@ -253,6 +253,15 @@ pub spec fn keeps_what_it_avoids(edits: [Edit], was: Tree, now: Tree) -> Bool {
   }
 }
 
+// Whether edits that only cut off some hidden branches have changed nothing else.
+pub spec fn drops_only_what_it_cuts(edits: [Edit], was: Tree, now: Tree) -> Bool {
+  every branches: Branches {
+    if was.encloses(branches) and edits.all(change => change.cuts(branches)) {
+      now.has_kept_all_but(was, branches)
+    }
+  }
+}
+
 // Saves a move's intent record, in the same write as the draft.
 pub fn Store.record(edit self, take intent: Intent, take draft: Draft = Draft.new()) {
   claim @changed_only(old self, intent.terms.id) and identical(@receipts, old @receipts)
@@ -260,6 +269,7 @@ pub fn Store.record(edit self, take intent: Intent, take draft: Draft = Draft.ne
     identical(self, old self)
   } else {
     identical(@intents.get(intent.terms.id), some(intent))
+      and drops_only_what_it_cuts(old draft.edits, old @tree, @tree)
   }
 
   @save(Record { edits: draft.edits, move: :put(intent) })
@@ -307,6 +317,7 @@ fn Store.save(edit self, record: Record) {
     @has_intents_after(record, old self)
       and @has_receipts_after(record.move, old self)
       and keeps_what_it_avoids(record.edits, old @tree, @tree)
+      and drops_only_what_it_cuts(record.edits, old @tree, @tree)
   }
 
   // A change that succeeds has made its deciding write, and no write comes after that one.
@@ -357,6 +368,7 @@ pub spec fn Store.has_cleared(self, id: MoveId, was: Store) -> Bool {
 
 fn Store.apply(edit self, record: Record) {
   claim keeps_what_it_avoids(record.edits, old @tree, @tree)
+  claim drops_only_what_it_cuts(record.edits, old @tree, @tree)
   claim @has_intents_after(record, old self) and @has_receipts_after(record.move, old self)
 
   for change in record.edits { @tree.apply(change, edit @space) }

@@ -72,6 +72,45 @@ pub spec fn Tree.has_kept(self, was: Tree, hidden: Set<NodeId>) -> Bool {
   @hides(hidden) and every id in hidden { identical(@nodes.get(id), was.nodes.get(id)) }
 }
 
+// Some names in the hidden root, and some nodes.
+pub spec data Branches { names: Set<Text>, nodes: Set<NodeId> }
+
+// Whether the branches' nodes include all that their names lead to, at any depth.
+pub spec fn Tree.encloses(self, branches: Branches) -> Bool {
+  not branches.nodes.has(hidden_root)
+    and every name in branches.names {
+      if @hidden_entry(name) is some(top) { branches.nodes.has(top) }
+    }
+    and every id, node in @nodes {
+      not branches.nodes.has(id) or node.names_only(branches.nodes)
+    }
+}
+
+spec fn Tree.hidden_entry(self, name: Text) -> NodeId? {
+  :folder(entries) = (try @nodes.get(hidden_root)).body else return none
+  entries.get(name)
+}
+
+spec fn Node.names_only(self, nodes: Set<NodeId>) -> Bool {
+  :folder(entries) = @body else return true
+  every _, child in entries { nodes.has(child) }
+}
+
+// Whether every node outside the branches is just as it was, and so is each other hidden name.
+pub spec fn Tree.has_kept_all_but(self, was: Tree, branches: Branches) -> Bool {
+  @encloses(branches)
+    and every name: Text {
+      branches.names.has(name) or @hidden_entry(name) == was.hidden_entry(name)
+    }
+    and every id: NodeId {
+      id == hidden_root or branches.nodes.has(id) or identical(@nodes.get(id), was.nodes.get(id))
+    }
+}
+
+pub spec fn Edit.cuts(self, branches: Branches) -> Bool {
+  self is :unlink(folder, name) and folder == hidden_root and branches.names.has(name)
+}
+
 pub spec fn Edit.avoids(self, hidden: Set<NodeId>) -> Bool {
   match self {
     :new_folder(id) | :new_file(id) | :new_symlink(id, _) => not hidden.has(id)
@@ -95,6 +134,12 @@ pub fn Edit.growth(self) -> Size {
 pub fn Tree.apply(edit self, change: Edit, edit space: FreeSpace) {
   claim every hidden: Set<NodeId> {
     if (old self).hides(hidden) and change.avoids(hidden) { @has_kept(old self, hidden) }
+  }
+
+  claim every branches: Branches {
+    if (old self).encloses(branches) and change.cuts(branches) {
+      @has_kept_all_but(old self, branches)
+    }
   }
 
   match change {
@@ -147,12 +192,25 @@ fn Tree.unlink(edit self, folder: NodeId, name: Str, edit space: FreeSpace) {
     if (old self).hides(hidden) and not hidden.has(folder) { @has_kept(old self, hidden) }
   }
 
+  claim every branches: Branches {
+    if (old self).encloses(branches) and folder == hidden_root and branches.names.has(name) {
+      @has_kept_all_but(old self, branches)
+    }
+  }
+
   var unlinked: List<NodeId> = [@entries(folder).swap_remove(name) else panic("the name exists")]
   @weight -= name_weight(name)
   while unlinked.pop() is some(id) {
     invariant every hidden: Set<NodeId> {
       if (old self).hides(hidden) and not hidden.has(folder) {
         @has_kept(old self, hidden) and every next in unlinked { not hidden.has(next) }
+      }
+    }
+
+    invariant every branches: Branches {
+      if (old self).encloses(branches) and folder == hidden_root and branches.names.has(name) {
+        @has_kept_all_but(old self, branches)
+          and every next in unlinked { branches.nodes.has(next) }
       }
     }
 
@@ -166,6 +224,12 @@ fn Tree.unlink(edit self, folder: NodeId, name: Str, edit space: FreeSpace) {
         invariant every hidden: Set<NodeId> {
           if (old self).hides(hidden) and not hidden.has(folder) {
             every next in unlinked { not hidden.has(next) }
+          }
+        }
+
+        invariant every branches: Branches {
+          if (old self).encloses(branches) and folder == hidden_root and branches.names.has(name) {
+            every next in unlinked { branches.nodes.has(next) }
           }
         }
 
