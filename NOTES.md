@@ -110,4 +110,5 @@ The rules above hold for a job too, with all of its folders as "the folder".
 - The source doesn't know of the sweep, so it holds its folders until they meet, or it cancels.
 - Recovery copies nothing of a swept move, and settles it before those that are still being copied.
   It retreats with the reason `swept`, however often that's unplugged, and a job's receipt says so.
-  One that its source had canceled, before or after the sweep, is reported as canceled.
+  One that its source had canceled, before or after the sweep, is reported as canceled. One that
+  had already begun to retreat is reported as if it hadn't been swept.

@@ -33,6 +33,7 @@ takes the ids of volumes and moves. For a longer story, build the demo:
 | `recover(edit one, edit other)` | Settles each unfinished move between two volumes, as `moved`, `retreated` or `mismatched`. |
 | `volume.pending_moves()` | Lists its unfinished moves, each with a path for reading what it keeps hidden. |
 | `volume.cancel_move(id)` | Calls a move or a job off, on its source alone, if it hasn't been handed over. |
+| `volume.sweep()` | Drops the incomplete copies on one volume alone, and returns their `ids` and the `freed_bytes`. |
 | `volume.receipts()`, `volume.clear_receipt(id)` | List what became of the jobs that ended on this source, and clear one's receipt. |
 | `Volume.format(capacity)` | Makes an empty volume in memory. For many small files, give a `catalog_capacity:` too. |
 | `unplug()`, `unplug_after(operations, seed)`, `mount()` | Pull the disk out, now or during a later call, and plug it back in. |
@@ -77,6 +78,22 @@ with `catalog_full`. A single move leaves none.
 For links, a job's folders count as one. They can share files and link to each other, wherever each
 is going. `recover` and `pending_moves` give an entry for each folder, all with the job's id.
 
+## Sweeping
+An interrupted move's hidden copy takes room on the target until the volumes meet. To get that back
+without the source, sweep the target. Nothing is swept unless you ask.
+
+```stet
+swept = usb.sweep()
+Console.print("{swept.ids.size} moves swept, {swept.freed_bytes} bytes freed")
+```
+A swept move's destinations are free at once, and `pending_moves` lists it as `swept`. Recovery
+copies nothing and reports `:retreated(:swept)`. A job's receipt says `:retreated(:refused(:swept))`,
+unless the job had already been canceled or refused. The folders are still whole on the source.
+
+Only copies that are incomplete, in the phase `copying`, are swept. A `complete` copy and a
+`handed_over` original keep their room, since either may be the last copy of your files, and a volume
+alone can't tell.
+
 ## How a move works
 | Step | Volume | What it saves, in one write |
 |-|-|-|
@@ -89,18 +106,20 @@ is going. `recover` and `pending_moves` give an entry for each folder, all with 
 | 7 | target | The deletion of its record. |
 
 Recovery carries on from whichever step the two records show. Before step 4, a move retreats if it's
-canceled, or the target has lost the room or the place for it. After step 4 it can only finish. A job
-takes the same steps, each for all of its folders at once.
+canceled or swept, or the target has lost the room or the place for it. After step 4 it can only
+finish. A job takes the same steps, each for all of its folders at once.
 
 The disks lose or garble any sectors that weren't flushed when they're unplugged. They keep what was
 flushed, so wear and bit rot aren't simulated, and files' contents have no checksums.
 
 bench/main.stet times moves that are unplugged once. A gigabyte in 10,000 scans takes about a
 second, and so do 500,000 small files. A job of 200,000 tiny folders takes 1.5 seconds, where one
-folder that holds them takes 0.6, and it writes 4% more.
+folder that holds them takes 0.6, and it writes 4% more. bench/sweep.stet times sweeps, which take a
+tenth of a second for 500,000 files.
 
-Disks that were written before there were jobs still open, and their moves resume. An earlier release
-can't read a disk that this one has changed.
+Disks that earlier releases wrote still open, and their moves can be resumed or swept. A release from
+before jobs can't read a disk that this one has changed. One from before sweeping may not read a
+disk that has been swept, or the source of a swept move once the two have met.
 
 ## What's proved
 A claim about a call's result doesn't cover a call that panics. The claims are about the catalog
@@ -110,10 +129,10 @@ that a mounted volume has in memory. That it's the same after the next mount is 
 - Each step of a move changes the two intent records only as the protocol allows, and leaves other
   moves' records alone. The source hands over only when the target's record says that its copy is
   complete, and the target shows its copy only when the source's record says that it has handed over.
-- In a model where each volume holds what its record says (proved.stet), however steps, cancellations
-  and lost writes are mixed: one volume always has the whole folder, it's never visible on both, and
-  when no step is left it's visible on exactly one. Neither copy is deleted unless the other volume's
-  record calls for that.
+- In a model where each volume holds what its record says (proved.stet), however steps, cancellations,
+  sweeps and lost writes are mixed: one volume always has the whole folder, it's never visible on
+  both, and when no step is left it's visible on exactly one. Neither copy is deleted unless the other
+  volume's record calls for that, or it's incomplete and is swept. A swept move can only retreat.
 - A move that has a record is reported as `moved` only if the target has shown its copy, and as
   `retreated` only if the source never handed over. Neither leaves a record. It's `mismatched`
   exactly when the records contradict each other, and then neither volume is touched.
@@ -146,13 +165,28 @@ that a mounted volume has in memory. That it's the same after the next mount is 
   many sectors from the source.
 
 **A volume alone**
-- No method of `Volume` but `mount` changes or deletes a file, folder or link that's out of reach
-  of the visible folders, or makes one reachable. That a move's hidden folder is out of their reach
-  is only tested, and so is that its sectors aren't given to another file.
-- None but `mount` and `cancel_move` changes an intent record. Mounting never writes to the disk.
+- No method of `Volume` but `mount` and `sweep` changes or deletes a file, folder or link that's out
+  of reach of the visible folders, or makes one reachable. That a move's hidden folder is out of their
+  reach is only tested, and so is that its sectors aren't given to another file.
+- None but `mount`, `cancel_move` and `sweep` changes an intent record. Mounting never writes to the
+  disk.
 - A file that a move splits is within their reach, so it's held. Every such file that was found is
   in the source's record until the original is deleted or the move is called off, and `write_file`
   won't rewrite one. Finding them is only tested.
+
+**Sweeping.** The first two of these assume that each record is kept under its own id, which is only
+tested.
+- Even if it's unplugged, a sweep changes no record but from `copying` to `swept`. If it succeeds, it
+  has done that to every incomplete copy's.
+- It changes no receipt, and no file, folder or link but those under the incomplete copies' hidden
+  names. That nothing visible, and nothing of another move's, is under those is only tested.
+- It returns exactly the ids of the incomplete copies, once each. With none, it changes nothing and
+  doesn't touch the disk.
+- The bytes that it reports are exactly what the free space gains. That all of a swept copy's room
+  comes back is only tested.
+- Settling never sweeps a move, and copies nothing of one that's swept. If the source was still
+  offering it and the settling finishes, it retreats with the reason `swept`. That a single move keeps
+  this reason through an interrupted recovery is only tested.
 
 **Saving**
 - A change that's saved ends with a write of one sector, with a flush before it and another after.
@@ -171,8 +205,11 @@ that a mounted volume has in memory. That it's the same after the next mount is 
 - That a job is refused when it should be, that `receipts` and the reports spell out the records
   rightly, and that a single move leaves no receipt.
 - That receipts fit in the catalog, can't stop a move that has begun, and give their room back.
+- That a sweep works on a full volume, frees its destinations at once, and saves each move whole or
+  not at all when it's unplugged.
 - That each interruption loses at most one batch of work, for folders of names, of contents and of
   both, with up to 40 interruptions in a row.
 
 Indexes and sums that the compiler can't prove safe are checked at run time. So is the rule that
 the steps after the decisive write are never refused: recovery would panic there, and not retreat.
+Likewise, a sweep would panic if the catalog had no room for its smaller record.
