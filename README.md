@@ -122,17 +122,25 @@ before jobs can't read a disk that this one has changed. One from before sweepin
 disk that has been swept, or the source of a swept move once the two have met.
 
 ## What's proved
-A claim about a call's result doesn't cover a call that panics. The claims are about the catalog
-that a mounted volume has in memory. That it's the same after the next mount is only tested.
+The proofs are about the *catalog* that a volume has in memory: its names, where its files' contents
+are, its records of moves and its receipts. To *settle* a move is to take it from where it stands to
+its end, as `move_folder`, `move_folders` and `recover` do. These limits apply to every rule below:
+- A volume that's unplugged forgets that catalog, and may lose the change that it was saving. What
+  it shows after the next mount is only tested, even where a rule says "even if it's unplugged".
+- Where a rule says that a step copies, hides or shows something, the step is proved to ask for that
+  change. That the catalog then makes it rightly is only tested.
+- That a file's bytes reach the disk, aren't overwritten and read back the same is only tested.
+- A rule about a call's result doesn't cover a call that panics.
 
 **The protocol**
 - Each step of a move changes the two intent records only as the protocol allows, and leaves other
   moves' records alone. The source hands over only when the target's record says that its copy is
   complete, and the target shows its copy only when the source's record says that it has handed over.
-- In a model where each volume holds what its record says (proved.stet), however steps, cancellations,
-  sweeps and lost writes are mixed: one volume always has the whole folder, it's never visible on
-  both, and when no step is left it's visible on exactly one. Neither copy is deleted unless the other
-  volume's record calls for that, or it's incomplete and is swept. A swept move can only retreat.
+- One volume always has the whole folder, and it's never visible on both. When no step is left, it's
+  visible on exactly one. A swept move can only retreat. Neither copy is deleted unless the other
+  volume's record calls for that, or it's incomplete and is swept. These are proved of a model
+  (proved.stet), for any mix of steps, cancellations, sweeps and lost writes. It assumes that each
+  volume holds what its record says, and that neither is swapped for an out-of-date copy.
 - A move that has a record is reported as `moved` only if the target has shown its copy, and as
   `retreated` only if the source never handed over. Neither leaves a record. It's `mismatched`
   exactly when the records contradict each other, and then neither volume is touched.
@@ -147,43 +155,41 @@ that a mounted volume has in memory. That it's the same after the next mount is 
   target gives each copy its place. That the record has the paths that you gave is only tested.
 - A job that's refused before it's recorded leaves both volumes as they were. One that succeeds has
   added one receipt, with the id that's returned, and it says `moved`.
-- However the settling of a job ends, its source either still shows it as unfinished, or has added
-  exactly one receipt, with its id and its folders, after the earlier ones. That says `moved` only
-  if the target has shown its copy, and `retreated` only if the source never handed over. If the
-  settling finishes, the receipt agrees with its outcome and reason. That recovery settles a job by
-  the same list that its source recorded is only tested.
+- Even if it's unplugged, settling a job leaves it on its source either as unfinished or with exactly
+  one new receipt, which has its id and its folders and comes after the earlier ones. That recovery
+  works from the same list of folders that the source recorded is only tested.
+- That receipt says `moved` only if the target has shown its copy, and `retreated` only if the source
+  never handed over. If the settling finishes, the receipt has the same outcome and reason.
 - Settling a move or a job never removes or changes a receipt, and no method of `Volume` does but
   `mount` and `clear_receipt`. Clearing removes one receipt, with that id, and keeps the others in
   order. It's refused if there's none.
 
 **The copy.** A move lists its work in units, one for each name and one for each sector.
 - The copy starts at the list's first unit, and `complete` is saved only at its last. Each batch
-  saves the edits for exactly the units that it moves past, with the new position, and gives each
-  file the bytes that were read for it. That the list describes the folder, and is the same when a
-  move resumes, is only tested.
-- A batch starts at the saved position, has at most `batch_sectors` units, and reads at most that
-  many sectors from the source.
+  saves the work of exactly the units that it moves past, together with the new position. The bytes
+  that it passes on for each file are those that it read for that file. That the list describes the
+  folder, and is the same when a move resumes, is only tested.
+- A batch starts at the saved position, has no more units than its limit, and reads no more sectors
+  than that from the source. That the limit is the `batch_sectors` that you gave is only tested.
 
 **A volume alone**
-- No method of `Volume` but `mount` and `sweep` changes or deletes a file, folder or link that's out
-  of reach of the visible folders, or makes one reachable. That a move's hidden folder is out of their
-  reach is only tested, and so is that its sectors aren't given to another file.
+- No method of `Volume` but `mount` and `sweep` changes, deletes or reveals a file, folder or link
+  that no visible folder leads to. That a move's hidden folder is such a one is only tested.
 - None but `mount`, `cancel_move` and `sweep` changes an intent record. Mounting never writes to the
   disk.
-- A file that a move splits is within their reach, so it's held. Every such file that was found is
-  in the source's record until the original is deleted or the move is called off, and `write_file`
-  won't rewrite one. Finding them is only tested.
+- A file that a move splits still has a visible name, but `write_file` won't rewrite it until the
+  original is deleted or the move is called off. Finding those files is only tested.
 
-**Sweeping.** The first two of these assume that each record is kept under its own id, which is only
-tested.
+**Sweeping.** The first two of these assume that the catalog files each move's record under that
+move's id, which is only tested.
 - Even if it's unplugged, a sweep changes no record but from `copying` to `swept`. If it succeeds, it
-  has done that to every incomplete copy's.
+  has done that to every incomplete copy's record.
 - It changes no receipt, and no file, folder or link but those under the incomplete copies' hidden
   names. That nothing visible, and nothing of another move's, is under those is only tested.
 - It returns exactly the ids of the incomplete copies, once each. With none, it changes nothing and
   doesn't touch the disk.
-- The bytes that it reports are exactly what the free space gains. That all of a swept copy's room
-  comes back is only tested.
+- The bytes that it reports are exactly what the free space gains. That a swept copy is really
+  deleted, and all of its room comes back, is only tested.
 - Settling never sweeps a move, and copies nothing of one that's swept. If the source was still
   offering it and the settling finishes, it retreats with the reason `swept`. That a single move keeps
   this reason through an interrupted recovery is only tested.
