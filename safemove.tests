@@ -330,3 +330,8 @@ test "the same holds when volumes are swept, and a sweep drops just what it repo
 
   audit_a_day(seed, :sweeps)
 }
+
+// Mounts the image of a volume that was formatted to hold 1,024,000 bytes.
+pub fn from_image(image: [u8]) -> Volume fails disk.Unplugged {
+  Volume { store: store.from_image(2639, image.utf8_lossy()) }
+}

@@ -240,3 +240,19 @@ test "a copy that the release before jobs began can be swept" {
   expect target.free_sectors() == 2
   expect mover.settle(edit source, edit target, terms, 2) == :retreated(:swept)
 }
+
+// Mounts a disk of this many sectors. Each line has a sector's number and its first bytes in hex,
+// and all the rest are zeros.
+pub fn from_image(sectors: Size, image: Str) -> Store {
+  var store = small_store()
+  store.disk = Disk.new(sectors)
+  for line in image.lines() {
+    (sector, hex) = line.cut(' ')
+    contents = codec.from_hex(hex else panic("it has a space")) else panic("it's hex")
+    store.disk.write(sector.to_int() else panic("it's a number"), contents)
+  }
+
+  store.disk.flush()
+  store.mount()
+  store
+}
