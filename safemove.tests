@@ -2,6 +2,7 @@
 // There are so few names that moves, hard links and removals keep running into each other.
 
 import random { Rng }
+import ./storage/store { OldOffer }
 import ./storage/tree { hidden_root, root }
 import ./tests/office { Seen, SeenFile, look_at }
 
@@ -334,4 +335,8 @@ test "the same holds when volumes are swept, and a sweep drops just what it repo
 // Mounts the image of a volume that was formatted to hold 1,024,000 bytes.
 pub fn from_image(image: [u8]) -> Volume fails disk.Unplugged {
   Volume { store: store.from_image(2639, image.utf8_lossy()) }
+}
+
+pub fn save_offer_as(edit volume: Volume, kind: OldOffer) fails disk.Unplugged | refusal.Refusal {
+  store.save_offer_as(edit volume.store, kind)
 }

@@ -1,6 +1,7 @@
 import codec
+import ../moving/links
 import ../moving/mover
-import ./intent { Pair, Progress, Terms, Way }
+import ./intent { InwardLinks, Pair, Progress, Terms, Way }
 import ./route { resolve }
 import ./tree { root }
 
@@ -255,4 +256,37 @@ pub fn from_image(sectors: Size, image: Str) -> Store {
   store.disk.flush()
   store.mount()
   store
+}
+
+// How earlier releases saved the links that an offer has to rewrite.
+pub type OldOffer =
+  | without_list    // The first two did this.
+  | with_list       // The next three did this for their own offers,
+  | with_list_lost  // and saved an empty list for an offer that had none.
+
+data ListlessIntent { terms: Terms, phase: Phase, linked_outside: Set<NodeId> }
+data ListingIntent { terms: Terms, phase: Phase, linked_outside: Set<NodeId>, inward_links: InwardLinks }
+
+data ListlessSnapshot { id: Uuid, data_sectors: Size, tree: Tree, intents: Map<MoveId, ListlessIntent> }
+ListlessSnapshot is Bytes { is_saved = true }
+
+data ListingSnapshot { id: Uuid, data_sectors: Size, tree: Tree, intents: Map<MoveId, ListingIntent> }
+ListingSnapshot is Bytes { is_saved = true }
+
+// Rewrites the journal of a volume that has just made its only offer, and mounts it.
+pub fn save_offer_as(edit store: Store, kind: OldOffer) {
+  Intent { terms, phase, linked_outside, .. } = store.intents.values()[0]
+  (id, data_sectors, tree) = (store.id, store.data_sectors, store.tree)
+  saved = if kind == :without_list {
+    intents = Map.of_pairs([(terms.id, ListlessIntent { terms, phase, linked_outside })])
+    bytes.encode(ListlessSnapshot { id, data_sectors, tree, intents })
+  } else {
+    folders = terms.folders.map(folder => resolve(tree, path_of(folder.from)))
+    inward_links = if kind == :with_list { links.coming_in(tree, folders) } else { InwardLinks {} }
+    intents = Map.of_pairs([(terms.id, ListingIntent { terms, phase, linked_outside, inward_links })])
+    bytes.encode(ListingSnapshot { id, data_sectors, tree, intents })
+  }
+
+  store.journal.restart(edit store.disk, saved)
+  store.mount()
 }

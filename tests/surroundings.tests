@@ -2,8 +2,9 @@
 
 import random { Rng }
 import safemove { Refusal, Unplugged, Volume, move_folder, recover }
+import ../storage/store { OldOffer }
 import ./closing { run }
-import ./office { Office, look_at }
+import ./office { Office, Seen, look_at }
 
 // /box is the folder that moves.
 const inside: List<Text> = ["/box", "/box/sub"]
@@ -37,12 +38,12 @@ fn rearrange(edit desk: Volume, edit rng: Rng) {
 }
 
 // Returns the paths of the folder's links, from its top.
-fn fill(edit desk: Volume, edit rng: Rng) -> List<Text> {
+fn fill(edit desk: Volume, edit rng: Rng, links_each: Size = 10) -> List<Text> {
   var links = List<Text>()
   for folder in inside {
     desk.make_folder(folder)
     desk.write_file("{folder}/page", "the page in {folder}")
-    for index in 0..10 {
+    for index in 0..links_each {
       desk.symlink(any_target(edit rng), "{folder}/{index}")
       links.push("{folder}/{index}".trim_prefix("/box"))
     }
@@ -85,6 +86,45 @@ test "nothing that's done around an interrupted move changes what arrives" (seed
         expect office.usb.read_file("/shelf/crate{path}") == contents
       }
     }
+  }
+}
+
+// Returns what would arrive if the unfinished move were called off, and begun again now.
+fn arrival_if_begun_now(take office: Office) -> Map<Text, Seen>? {
+  office.desk.cancel_move(office.desk.pending_moves()[0].id)
+  _ = office.recover()
+  move_box(edit office)
+  look_at(edit office.usb, "/shelf/crate")
+}
+
+test "an old move's links go by where they led if that's saved, and else by where they lead" (
+  seed: Int,
+) {
+  set_time_limit(120s)
+
+  var rng = random.new(seed)
+  for offer in OldOffer.all {
+    var office = Office { desk: Volume.format(4096, 6000), usb: Volume.format(4096, 6000) }
+    office.usb.make_folder("/shelf")
+
+    // With so few, the list is often empty, and a link often comes to lead in only later.
+    _ = fill(edit office.desk, edit rng, 1 + rng.below(2))
+    office.desk.symlink("/way/page", "/box/by the way")
+    if offer == :with_list_lost {
+      direct = ["/box", "../box/page", "/./box//sub/0", "../../../box/sub"][rng.below(4)]
+      office.desk.symlink(direct, "/box/direct")
+    }
+
+    rearrange(edit office.desk, edit rng)
+    expect office.interrupt(:usb, rng.below(4), seed, move_box)
+    as_begun = arrival_if_begun_now(office)
+    safemove.save_offer_as(edit office.desk, offer)
+
+    // This is enough changes for a snapshot, so that this release saves the offer again.
+    for _ in 0..rng.below(10) { rearrange(edit office.desk, edit rng) }
+    office.desk.mount()
+    expected = if offer == :with_list { as_begun } else { arrival_if_begun_now(office) }
+    expect office.recover() == [:moved] and look_at(edit office.usb, "/shelf/crate") == expected
   }
 }
 
