@@ -16,7 +16,7 @@
    half of it, and never see it on both.
 3. A volume that's mounted alone never discards data whose fate depends on the other.
 4. Files that shared contents through hard links still share them after the move, and symbolic links
-   within the folder still lead to the same files.
+   within the folder still lead to the same files, whichever release began it.
 5. Resuming a move copies at most one small batch again.
 6. Once a move has finished or retreated, it takes up no space but the folder's own. A job also
    takes the room of its receipt, until that's cleared.

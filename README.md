@@ -117,9 +117,17 @@ second, and so do 500,000 small files. A job of 200,000 tiny folders takes 1.5 s
 folder that holds them takes 0.6, and it writes 4% more. bench/sweep.stet times sweeps, which take a
 tenth of a second for 500,000 files.
 
-Disks that earlier releases wrote still open, and their moves can be resumed or swept. A release from
-before jobs can't read a disk that this one has changed. One from before sweeping may not read a
-disk that has been swept, or the source of a swept move once the two have met.
+## Disks from earlier releases
+Disks that earlier releases wrote still open, and their moves can be resumed or swept. An earlier
+release may not read a disk once this one has recorded a move on it, or changed it during one.
+
+The first two releases didn't record where a folder's symbolic links led when its move began. So the
+links of such a move go by where they lead when recovery copies them. If one passes through a link or
+a folder outside that has changed since, it may lead to another file than it first did.
+
+The next three releases could save such a move again, as if it had no links to rewrite. That's noticed
+if any of its links names the folder directly, as "/a/scan" and "../a/scan" do in /a. If they all come
+in some other way, such as through a link outside, they're left as they are.
 
 ## What's proved
 The proofs are about the *catalog* that a volume has in memory: its names, where its files' contents
@@ -204,7 +212,7 @@ move's id, which is only tested.
   at random, and safemove.tests audits both volumes after each call.
 - That a valid call is accepted, since refusing every call would meet most of the claims.
 - That links survive, within a folder or between a job's, whatever changes around them while the
-  move is interrupted.
+  move is interrupted, and in each form that an earlier release saved a move in.
 - That a folder can't be changed while it's being copied, and that a move gives back its sectors and
   its room in the catalog.
 - That a move leaves the hidden folders of other moves alone.

@@ -3,12 +3,14 @@
 // The work is counted in units, one for each name and one for each sector of contents. So a single
 // number says how far a copy has come, and a batch is a range of units. The folders can't change
 // while they're offered, so the manifest is worked out again when a move resumes, and never saved.
-// What's outside them can change, so the manifest may only learn of that from the offer.
+// What's outside them can change, so the manifest only learns of that from the offer, unless
+// that's too old to list its links. Even then, the units stay the same.
 
 import ../storage/disk { sector_size, sectors_for }
-import ../storage/intent { Intent }
+import ../storage/intent { Intent, InwardLinks, Terms }
 import ../storage/route { Route, each_under }
 import ../storage/tree { Contents, Edit, NodeId, Tree }
+import ./links
 
 // Bytes to read from the source, starting at a sector, and append to a file on the target.
 pub data Run { file: NodeId, sector: Size, size: Size }
@@ -46,9 +48,10 @@ spec fn has_no_gaps(items: [Item]) -> Bool {
 pub fn Manifest.of(tree: Tree, folders: [Route], offer: Intent, first_node: NodeId) -> Manifest {
   var manifest = Manifest { first_node, end_node: first_node + folders.size }
   var copies = Map<NodeId, NodeId>()
+  inward = links.to_rewrite(tree, folders, offer.inward_links)
   for index, folder in folders {
     copies[folder.node()] = first_node + index
-    manifest.add_folder(tree, folder, offer, edit copies)
+    manifest.add_folder(tree, folder, offer.terms, inward, edit copies)
   }
 
   manifest
@@ -59,7 +62,8 @@ fn Manifest.add_folder(
   edit self,
   tree: Tree,
   folder: Route,
-  offer: Intent,
+  terms: Terms,
+  inward: InwardLinks,
   edit copies: Map<NodeId, NodeId>,
 ) {
   each_under(tree, folder, found => {
@@ -78,7 +82,7 @@ fn Manifest.add_folder(
     match node.body {
       :folder(_) => @add(1, :new_node(:new_folder(id), link))
       :symlink(target) => {
-        moved_target = offer.new_target(found.node()) else target
+        moved_target = inward.new_target(found.node(), terms) else target
         @add(1, :new_node(:new_symlink(id, moved_target), link))
       }
       :file(contents) => {

@@ -57,11 +57,18 @@ pub data Progress {
 // after that folder's new path, such as "/signed/order".
 pub data Way { folder: Size, rest: Text }
 
+// Whether an offer's links were listed when its move began.
+pub type Listing =
+  | listed
+  | unlisted  // The first two releases saved no list.
+  | unsure    // The next three saved one, but also gave an empty one to an offer that had none.
+
 // The symbolic links in a move's folders that lead into one of them from outside.
 pub data InwardLinks {
   ways: Map<NodeId, Text> = Map(),
   folders: Map<NodeId, Size> = Map(),  // This leaves out the links that lead into the first folder.
   weight: Size = 0,
+  listing: Listing = :unsure,
 }
 
 pub fn InwardLinks.add(edit self, link: NodeId, take way: Way) {
@@ -72,6 +79,12 @@ pub fn InwardLinks.add(edit self, link: NodeId, take way: Way) {
   }
 
   @ways[link] = way.rest
+}
+
+// Returns a symbolic link's target on the target volume, or none if it stays as it is.
+pub fn InwardLinks.new_target(self, link: NodeId, terms: Terms) -> Text? {
+  rest = try @ways.get(link)
+  path_of(terms.folders[@folders.get(link) else 0].to) + rest
 }
 
 pub data Intent {
@@ -125,12 +138,6 @@ pub fn Terms.hide(self, folders: [NodeId], spare: NodeId) -> List<Edit> {
   var edits: List<Edit> = [:new_folder(spare), :link(hidden_root, @hidden_name(), spare)]
   for index, folder in folders { edits.push(:link(spare, "{index}", folder)) }
   edits
-}
-
-// Returns a symbolic link's target on the target volume, or none if it stays as it is.
-pub fn Intent.new_target(self, link: NodeId) -> Text? {
-  rest = try @inward_links.ways.get(link)
-  path_of(@terms.folders[@inward_links.folders.get(link) else 0].to) + rest
 }
 
 // Visits each path that the move needs left alone. The source holds a folder while it's being

@@ -6,6 +6,7 @@
 import bytes { Bytes }
 import uuid { Uuid }
 import ./disk { Disk, Traffic, Unplugged, sector_size, sectors_for }
+import ./first_layout
 import ./intent { Ending, Intent, MoveId, Phase, Progress, Receipt, Terms }
 import ./journal { Journal }
 import ./paths { FolderPath, SeparatePaths, overlap }
@@ -102,13 +103,22 @@ pub fn Store.mount(edit self) {
   @data_sectors = snapshot.data_sectors
   @tree = snapshot.tree
   @intents = snapshot.intents
+  if first_layout.fits_snapshot(opened.snapshot) {
+    for _, edit intent in @intents { intent.inward_links.listing = :unlisted }
+  }
+
   @intents_weight = @intents.map((_, intent) => intent.weight()).sum()
   @receipts = snapshot.receipts
   @receipts_weight = @receipts.sum(receipt => receipt.weight())
   @space = empty_space(@journal, @data_sectors)
   @tree.occupy_all(edit @space)
-  for record in opened.records {
-    @apply(bytes.try_decode<Record>(record) else panic("its checksum matched"))
+  for saved in opened.records {
+    var record = bytes.try_decode<Record>(saved) else panic("its checksum matched")
+    if edit record.move is :put(intent) and first_layout.fits_record(saved) {
+      intent.inward_links.listing = :unlisted
+    }
+
+    @apply(record)
   }
 }
 

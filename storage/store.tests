@@ -258,35 +258,51 @@ pub fn from_image(sectors: Size, image: Str) -> Store {
   store
 }
 
-// How earlier releases saved the links that an offer has to rewrite.
+// How earlier releases saved an offer, and the links that it has to rewrite.
 pub type OldOffer =
-  | without_list    // The first two did this.
-  | with_list       // The next three did this for their own offers,
-  | with_list_lost  // and saved an empty list for an offer that had none.
+  | listless_record    // The first two saved no list, in a record
+  | listless_snapshot  // or in a snapshot.
+  | with_list          // The next three saved one for their own offers,
+  | with_list_lost     // and an empty one for an offer that had none.
 
-data ListlessIntent { terms: Terms, phase: Phase, linked_outside: Set<NodeId> }
-data ListingIntent { terms: Terms, phase: Phase, linked_outside: Set<NodeId>, inward_links: InwardLinks }
+data Listless { terms: Terms, phase: Phase, progress: Progress, linked_outside: Set<NodeId> }
+data OldList { ways: Map<NodeId, Text>, weight: Size }
+data WithList { terms: Terms, phase: Phase, linked_outside: Set<NodeId>, inward_links: OldList }
 
-data ListlessSnapshot { id: Uuid, data_sectors: Size, tree: Tree, intents: Map<MoveId, ListlessIntent> }
+data ListlessChange { id: MoveId, intent: Listless }
+data ListlessRecord { edits: List<Edit>, move: ListlessChange }
+data ListlessSnapshot { id: Uuid, data_sectors: Size, tree: Tree, intents: Map<MoveId, Listless> }
+data ListingSnapshot { id: Uuid, data_sectors: Size, tree: Tree, intents: Map<MoveId, WithList> }
+
+ListlessRecord is Bytes { is_saved = true }
 ListlessSnapshot is Bytes { is_saved = true }
-
-data ListingSnapshot { id: Uuid, data_sectors: Size, tree: Tree, intents: Map<MoveId, ListingIntent> }
 ListingSnapshot is Bytes { is_saved = true }
 
 // Rewrites the journal of a volume that has just made its only offer, and mounts it.
 pub fn save_offer_as(edit store: Store, kind: OldOffer) {
-  Intent { terms, phase, linked_outside, .. } = store.intents.values()[0]
+  Intent { terms, phase, progress, linked_outside, .. } = store.intents.values()[0]
   (id, data_sectors, tree) = (store.id, store.data_sectors, store.tree)
-  saved = if kind == :without_list {
-    intents = Map.of_pairs([(terms.id, ListlessIntent { terms, phase, linked_outside })])
-    bytes.encode(ListlessSnapshot { id, data_sectors, tree, intents })
-  } else {
-    folders = terms.folders.map(folder => resolve(tree, path_of(folder.from)))
-    inward_links = if kind == :with_list { links.coming_in(tree, folders) } else { InwardLinks {} }
-    intents = Map.of_pairs([(terms.id, ListingIntent { terms, phase, linked_outside, inward_links })])
-    bytes.encode(ListingSnapshot { id, data_sectors, tree, intents })
+  listless = Listless { terms, phase, progress, linked_outside }
+  snapshot = match kind {
+    :listless_record => bytes.encode(ListlessSnapshot { id, data_sectors, tree, intents: Map() })
+    :listless_snapshot => {
+      intents = Map.of_pairs([(terms.id, listless)])
+      bytes.encode(ListlessSnapshot { id, data_sectors, tree, intents })
+    }
+    :with_list | :with_list_lost => {
+      folder = resolve(tree, path_of(terms.folders[0].from))
+      found = if kind == :with_list { links.coming_in(tree, [folder]) } else { InwardLinks {} }
+      inward_links = OldList { ways: found.ways, weight: found.weight }
+      intents = Map.of_pairs([(terms.id, WithList { terms, phase, linked_outside, inward_links })])
+      bytes.encode(ListingSnapshot { id, data_sectors, tree, intents })
+    }
   }
 
-  store.journal.restart(edit store.disk, saved)
+  store.journal.restart(edit store.disk, snapshot)
+  if kind == :listless_record {
+    record = ListlessRecord { edits: [], move: ListlessChange { id: terms.id, intent: listless } }
+    store.journal.append(edit store.disk, bytes.encode(record))
+  }
+
   store.mount()
 }
