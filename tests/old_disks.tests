@@ -1,6 +1,7 @@
 // Moves that an earlier release began.
 
 import safemove { from_image }
+import ./closing { fill_catalog }
 import ./office { Office, Pulled, look_at }
 
 // The release at 07baa19 wrote these. The desk has /a/scan, and the links /a/see to "/a/scan" and
@@ -10,6 +11,10 @@ const desk_after_0: [u8] = embed "old_disks/desk-after-0.hex"
 const usb_after_0: [u8] = embed "old_disks/usb-after-0.hex"
 const desk_after_10: [u8] = embed "old_disks/desk-after-10.hex"
 const usb_after_10: [u8] = embed "old_disks/usb-after-10.hex"
+
+// The release at 22a589a then resumed the second of those, and was pulled once the copy was
+// complete.
+const usb_copied_wrongly: [u8] = embed "old_disks/usb-copied-wrongly.hex"
 
 fn old_office(is_on_both: Bool) -> Office {
   if is_on_both {
@@ -40,4 +45,35 @@ test "they do however often the recovery is unplugged" {
 
   expect pulls > 3
   expect_arrived(edit office)
+}
+
+test "they do when a full catalog leaves no room to list them" {
+  var office = old_office(each(true, false))
+  _ = fill_catalog(edit office.desk, "/")
+  expect office.recover() == [:moved]
+  expect_arrived(edit office)
+}
+
+fn wrongly_copied_office() -> Office {
+  office = Office { desk: from_image(desk_after_10), usb: from_image(usb_copied_wrongly) }
+  expect office.phases() == (:offered, :complete)
+  office
+}
+
+test "links that an earlier release copied with their old targets are mended" {
+  var office = wrongly_copied_office()
+  _ = office.interrupt(each(Pulled.all), each(0..10), each(0..3), (edit both) => {
+    _ = both.recover()
+  })
+
+  _ = office.recover()
+  expect_arrived(edit office)
+}
+
+test "a move retreats if the target has no room to mend them" {
+  var office = wrongly_copied_office()
+  original = look_at(edit office.desk, "/a")
+  _ = fill_catalog(edit office.usb, "/")
+  expect office.recover() == [:retreated(:catalog_full)]
+  expect look_at(edit office.desk, "/a") == original and look_at(edit office.usb, "/b") is none
 }
