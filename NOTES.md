@@ -66,7 +66,8 @@ Rules 1 to 5 hold for a job as if its folders were one.
 - The target doesn't set room aside. If it's filled while a move is interrupted, the move retreats.
 - A folder can be moved off a volume that's full, since its offers have a second `catalog_capacity`
   to themselves. An offer takes room for its paths, its split files and the links that it rewrites.
-- A full catalog can't stop a move whose copy is complete.
+- A full catalog can't stop a move whose copy is complete, unless an earlier release copied its links
+  wrongly and there's no room to mend them. Rule 4 comes first.
 - Copying a `Volume` value is like taking an image of its disk, and the copy has the same identity.
   If an out-of-date copy's records contradict the other volume's, recovery reports `mismatched` and
   changes nothing.

@@ -122,12 +122,16 @@ Disks that earlier releases wrote still open, and their moves can be resumed or 
 release may not read a disk once this one has recorded a move on it, or changed it during one.
 
 The first two releases didn't record where a folder's symbolic links led when its move began. So the
-links of such a move go by where they lead when recovery copies them. If one passes through a link or
-a folder outside that has changed since, it may lead to another file than it first did.
+links of such a move go by where they lead at recovery. If one passes through a link or a folder
+outside that has changed since, it may lead to another file than it first did.
 
-The next three releases could save such a move again, as if it had no links to rewrite. That's noticed
-if any of its links names the folder directly, as "/a/scan" and "../a/scan" do in /a. If they all come
-in some other way, such as through a link outside, they're left as they are.
+The next three releases took such a move to have no links to rewrite, so it matters if one of them
+has used its disks since:
+- It may have saved the move again, with an empty list. That's noticed if any of the links names the
+  folder directly, as "/a/scan" and "../a/scan" do in /a. If they all come in some other way, such as
+  through a link outside, they're left as they are.
+- It may have copied links with their old targets. Recovery mends those before the decisive write,
+  and retreats if the target has no room to. If that release made the decisive write, they stay wrong.
 
 ## What's proved
 The proofs are about the *catalog* that a volume has in memory: its names, where its files' contents

@@ -28,8 +28,12 @@ pub spec fn Task.units(self) -> Int {
 type Item { start: Size, end: Size, task: Task }
   claim @end - @start == @task.units()
 
+// A symbolic link that gets a new target: its id on the source, and the item that copies it.
+type Rewrite { original: NodeId, item: Size }
+
 pub type Manifest {
   items: List<Item> = [],
+  rewrites: List<Rewrite> = [],
   pub readonly units: Size = 0,
   pub readonly first_node: NodeId,  // The copies of the folders themselves come first, in order.
   pub readonly end_node: NodeId,    // The copies of what they hold have the rest of the ids.
@@ -83,6 +87,10 @@ fn Manifest.add_folder(
       :folder(_) => @add(1, :new_node(:new_folder(id), link))
       :symlink(target) => {
         moved_target = inward.new_target(found.node(), terms) else target
+        if moved_target != target {
+          @rewrites.push(Rewrite { original: found.node(), item: @items.size })
+        }
+
         @add(1, :new_node(:new_symlink(id, moved_target), link))
       }
       :file(contents) => {
@@ -91,6 +99,21 @@ fn Manifest.add_folder(
       }
     }
   })
+}
+
+// Returns the edits that replace a complete copy's links, where they've wrongly kept their targets.
+// An earlier release copied them so, if it resumed an offer that had no list of links.
+pub fn Manifest.mends(self, source: Tree, target: Tree) -> List<Edit> {
+  var edits = List<Edit>()
+  for rewrite in @rewrites {
+    :new_node(create, link) = @items[rewrite.item].task else panic("a link is a new node")
+    :link(folder, name, id) = link else panic("a new node gets a name")
+    if target.node(id).body == source.node(rewrite.original).body {
+      edits.extend([:unlink(folder, name), create, link])
+    }
+  }
+
+  edits
 }
 
 // Returns how many sectors the files' contents take.

@@ -305,7 +305,10 @@ fn take_step(
       manifest else panic("the folder is offered"),
       batch,
     )
-    :hand_over => hand_over(edit source, terms)
+    :hand_over => {
+      mend_links(source, edit target, manifest else panic("the folder is offered"))
+      hand_over(edit source, terms)
+    }
     :publish => publish(edit target, terms)
     :delete_original => delete_hidden(edit source, terms)
     :refuse => fail Refusal.swept
@@ -446,6 +449,13 @@ spec fn does_all(edits: [Edit], tasks: [Task]) -> Bool {
     :hard_link(link) => final == link
     :contents(run) => final is :append(file, more) and file == run.file and more.size == run.size
   }
+}
+
+// This writes nothing unless an earlier release made part of the copy. If it's refused, the move
+// retreats.
+fn mend_links(source: Store, edit target: Store, manifest: Manifest) {
+  edits = manifest.mends(source.tree, target.tree)
+  if not edits.is_empty() { target.commit(Draft.new(edits)) }
 }
 
 // The decisive write. It hides the originals, and records that the folders are the target's.

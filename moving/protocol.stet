@@ -1,5 +1,5 @@
 // Decides what a move does next, from the two volumes' intent records alone. A new move and a
-// recovery both follow this table, and each step saves one change on one volume.
+// recovery both follow this table, and each step changes one record on one volume.
 //
 //     source    offered ──────────────────────▶ handed_over ─────────────▶ (none)
 //     target            copying … ▶ complete ──────────────▶ published ──────────▶ (none)
