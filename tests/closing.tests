@@ -63,6 +63,15 @@ pub fn fill_catalog(edit volume: Volume, prefix: Str) -> List<Text> {
   }
 }
 
+// Writes one-byte files until the catalog is full, and returns how many. Each holds its number.
+pub fn fill_with_files(edit volume: Volume, prefix: Str) -> Size {
+  var count = 0
+  loop {
+    volume.write_file("{prefix}{count}", [u8.wrap(count)]) catch :catalog_full { return count }
+    count += 1
+  }
+}
+
 pub fn names_in(volume: Volume, path: Str) -> List<Text> {
   volume.list(path).map(entry => entry.name)
 }
