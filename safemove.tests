@@ -340,3 +340,14 @@ pub fn from_image(image: [u8]) -> Volume fails disk.Unplugged {
 pub fn save_offer_as(edit volume: Volume, kind: OldOffer) fails disk.Unplugged | refusal.Refusal {
   store.save_offer_as(edit volume.store, kind)
 }
+
+// Returns the weights of what belongs in a volume's first catalog, and in its second.
+pub fn weights_of(volume: Volume) -> (Int, Int) {
+  var first = volume.store.tree.weight, second = volume.store.receipts.sum(kept => kept.weight())
+  for _, pending in volume.store.intents {
+    is_leaving = pending.terms.source == volume.store.id
+    if is_leaving { second += pending.weight() } else { first += pending.weight() }
+  }
+
+  (first, second)
+}
