@@ -26,6 +26,8 @@
    It shows the job either as unfinished or with one receipt, whatever is unplugged.
 10. Sweeping changes no visible file and no receipt.
 11. The bytes that a sweep reports are exactly what the volume's free space gains.
+12. However I fill a volume while its move is unfinished, it still mounts, and the move can still
+    finish or retreat.
 
 Rules 1 to 5 hold for a job as if its folders were one.
 
@@ -66,6 +68,9 @@ Rules 1 to 5 hold for a job as if its folders were one.
 - The target doesn't set room aside. If it's filled while a move is interrupted, the move retreats.
 - A folder can be moved off a volume that's full, since its offers have a second `catalog_capacity`
   to themselves. An offer takes room for its paths, its split files and the links that it rewrites.
+- A move that's offered or canceled leaves its source as much room for files and incoming moves as it
+  had. Only what doesn't fit in the second catalog, beside the receipts, takes from the first. The
+  record of one that's handed over counts in the same way, and its hidden original is in the first.
 - A full catalog can't stop a move whose copy is complete, unless an earlier release copied its links
   wrongly and there's no room to mend them. Rule 4 comes first.
 - Copying a `Volume` value is like taking an image of its disk, and the copy has the same identity.
@@ -95,7 +100,8 @@ The rules above hold for a job too, with all of its folders as "the folder".
 - A retreat keeps its first reason. Canceling a job that the target has refused doesn't change it.
 - Receipts are listed in the order that their jobs ended. Clearing an id that has none is refused.
 - Receipts share the offers' second `catalog_capacity`, and a job sets its receipt's room aside as
-  it starts. So they may get a new job or move off that volume refused, but stop nothing else.
+  it starts. So they may get a new job or move off that volume refused, or push an offer into the
+  first catalog, but take no other room.
 - Many folders cost about what one folder holding them all does.
 
 ### Sweeping

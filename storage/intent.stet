@@ -105,6 +105,8 @@ pub type Ending = moved | retreated(RetreatReason)
 
 pub data Receipt { id: MoveId, folders: Pairs, ending: Ending }
 
+pub fn Intent.is_on_source(self) -> Bool { @phase is :offered | :withdrawn | :handed_over }
+
 // Returns what's left when this record is removed. Only a job's source keeps anything.
 pub fn Intent.receipt(self) -> Receipt? {
   if not @terms.is_job { return none }
@@ -164,8 +166,7 @@ pub fn Intent.weight(self) -> Size {
 
 // The room that this record's receipt will take, if it leaves one. That's part of its own weight.
 pub fn Intent.receipt_weight(self) -> Size {
-  is_on_source = @phase is :offered | :withdrawn | :handed_over
-  if @terms.is_job and is_on_source { job_weight(@terms.folders) } else { 0 }
+  if @terms.is_job and @is_on_source() { job_weight(@terms.folders) } else { 0 }
 }
 
 pub fn Receipt.weight(self) -> Size { job_weight(@folders) }

@@ -9,6 +9,7 @@ import ./disk { Disk, Traffic, Unplugged, sector_size, sectors_for }
 import ./first_layout
 import ./intent { Ending, Intent, MoveId, Phase, Progress, Receipt, Terms }
 import ./journal { Journal }
+import ./ledger { Ledger }
 import ./paths { FolderPath, SeparatePaths, overlap }
 import ./refusal { Refusal }
 import ./route { Route, path_of }
@@ -74,9 +75,8 @@ pub type Store {
   pub readonly tree: Tree,
   pub readonly intents: Map<MoveId, Intent> = Map(),
   pub readonly receipts: List<Receipt> = [],  // These are in the order that their jobs ended.
-  // These are kept as totals, since weighing a job takes as long as its list.
-  intents_weight: Size = 0,
   receipts_weight: Size = 0,
+  ledger: Ledger = Ledger.new(),
 }
 
 pub fn Store.format(id: Uuid, capacity: Size, catalog_capacity: CatalogCapacity) -> Store {
@@ -107,7 +107,8 @@ pub fn Store.mount(edit self) {
     for _, edit intent in @intents { intent.inward_links.listing = :unlisted }
   }
 
-  @intents_weight = @intents.map((_, intent) => intent.weight()).sum()
+  @ledger = Ledger.new()
+  for _, intent in @intents { @ledger.add(intent) }
   @receipts = snapshot.receipts
   @receipts_weight = @receipts.sum(receipt => receipt.weight())
   @space = empty_space(@journal, @data_sectors)
@@ -383,18 +384,24 @@ fn Store.apply(edit self, record: Record) {
 
   for change in record.edits { @tree.apply(change, edit @space) }
 
-  @intents_weight += @intents_growth(record.move)
   match record.move {
     :nothing => {}
-    :put(intent) => @intents[intent.terms.id] = intent
+    :put(intent) => {
+      if @intents.get(intent.terms.id) is some(earlier) { @ledger.remove(earlier) }
+      @ledger.add(intent)
+      @intents[intent.terms.id] = intent
+    }
     :advance(id, phase, progress) => {
       edit intent = @intents.get(id) else panic("a copy starts with its record")
       intent.phase = phase
       intent.progress = progress
     }
-    :forget(id) => if @intents.swap_remove(id)?.receipt() is some(receipt) {
-      @receipts_weight += receipt.weight()
-      @receipts.push(receipt)
+    :forget(id) => if @intents.swap_remove(id) is some(ended) {
+      @ledger.remove(ended)
+      if ended.receipt() is some(receipt) {
+        @receipts_weight += receipt.weight()
+        @receipts.push(receipt)
+      }
     }
     :clear_receipt(id) => {
       index = @receipts.find_where(receipt => receipt.id == id) else panic("it was just found")
@@ -403,21 +410,24 @@ fn Store.apply(edit self, record: Record) {
   }
 }
 
-// Only the offer that starts a move, and receipts, may use the second half of a snapshot's room.
-// That lets folders be moved off a volume whose catalog is full.
+// A snapshot's room is two catalogs. The first is for the tree and the moves onto this volume. The
+// second is for receipts and the moves off it, so those can start when the first is full.
 //
-// Receipts keep to that half, counting those that unfinished jobs will leave. So no other change
-// has to count them, and they can't stop a move that has begun, either from this volume or onto it.
+// An offer that overflows the second takes the rest from the first. Receipts never do, counting
+// those that unfinished jobs will leave. So they can't stop a move that has begun, either from this
+// volume or onto it.
 fn Store.has_room_for(self, record: Record) -> Bool {
   limit = @journal.snapshot_limit()
   growth = record.edits.sum(change => Int(change.growth())) + @intents_growth(record.move)
-  weight = @tree.weight + @intents_weight + growth
+  first = @tree.weight + @ledger.incoming_weight
+  second = @receipts_weight + @ledger.outgoing_weight
+  fits_snapshot = first + second + growth <= limit
   if record.move is :put(offer) and offer.phase == :offered {
     to_come = offer.receipt_weight() + @intents.map((_, intent) => intent.receipt_weight()).sum()
-    return weight + @receipts_weight <= limit and @receipts_weight + to_come <= limit / 2
+    return fits_snapshot and @receipts_weight + to_come <= limit / 2
   }
 
-  growth <= 0 or weight <= limit / 2
+  growth <= 0 or (fits_snapshot and first + growth <= limit / 2)
 }
 
 fn Store.intents_growth(self, move: MoveChange) -> Int {

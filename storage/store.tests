@@ -133,7 +133,8 @@ test "a job's record and its receipt are no larger than their weights" (
 
   store.apply(Record { edits: [], move: :forget(intent.terms.id) })
   expect bytes.encode(store.snapshot()).size - size_before <= store.receipts_weight
-  expect store.intents_weight == 0 and store.receipts_weight <= intent.receipt_weight()
+  expect store.ledger.incoming_weight + store.ledger.outgoing_weight == 0
+  expect store.receipts_weight <= intent.receipt_weight()
 }
 
 test "an intent record is saved in the same write as its edits" {
