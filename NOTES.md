@@ -102,7 +102,8 @@ The rules above hold for a job too, with all of its folders as "the folder".
 - Receipts share the offers' second `catalog_capacity`, and a job sets its receipt's room aside as
   it starts. So they may get a new job or move off that volume refused, or push an offer into the
   first catalog, but take no other room.
-- Many folders cost about what one folder holding them all does.
+- Many folders take about the time and the writing that one folder holding them all does. So does
+  any other change to either volume while they're unfinished.
 
 ### Sweeping
 - Nothing is swept unless I ask. A sweep needs no other volume, and works on one that's full, of

@@ -113,9 +113,10 @@ The disks lose or garble any sectors that weren't flushed when they're unplugged
 flushed, so wear and bit rot aren't simulated, and files' contents have no checksums.
 
 bench/main.stet times moves that are unplugged once. A gigabyte in 10,000 scans takes about a
-second, and so do 500,000 small files. A job of 200,000 tiny folders takes 1.5 seconds, where one
-folder that holds them takes 0.6, and it writes 4% more. bench/sweep.stet times sweeps, which take a
-tenth of a second for 500,000 files.
+second, and so do 500,000 small files. A job of 200,000 tiny folders takes 2 seconds, where one
+folder that holds them takes 0.7, and it writes 4% more. bench/sweep.stet times sweeps, which take a
+tenth of a second for 500,000 files. test/long_job.stet checks that an unfinished job of 50,000
+folders doesn't slow other changes to its volumes.
 
 ## Disks from earlier releases
 Disks that earlier releases wrote still open, and their moves can be resumed or swept. An earlier

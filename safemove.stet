@@ -369,20 +369,27 @@ fn moves_between(one: Store, other: Store) -> List<Terms> {
     terms.runs_between(one.id, other.id) or terms.runs_between(other.id, one.id)
   }
 
-  directions = [(one.id, other.id), (other.id, one.id)]
   var moves = Map<MoveId, Terms>()
-  for pending in one.intents.values() + other.intents.values() {
+  for terms in recorded_with(one, other) + recorded_with(other, one) {
     invariant every _, known in moves {
       known.runs_between(one.id, other.id) or known.runs_between(other.id, one.id)
     }
 
-    terms = pending.terms
-    if directions.has((terms.source, terms.target)) { moves[terms.id] = terms }
+    moves[terms.id] = terms
   }
 
   moves.values().sorted_by(terms => {
     phases = [one.phase_of(terms.id), other.phase_of(terms.id)]
     phases.has(:offered) and not phases.has(:swept)
+  })
+}
+
+// Returns the terms that a volume has of its moves to and from another. It copies no others, since
+// a job's can be long.
+fn recorded_with(own: Store, other: Store) -> List<Terms> {
+  directions = [(own.id, other.id), (other.id, own.id)]
+  own.intents.filter_map((_, pending) => {
+    if directions.has((pending.terms.source, pending.terms.target)) { pending.terms } else { none }
   })
 }
 

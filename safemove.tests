@@ -73,6 +73,24 @@ fn Volume.audit_space(self) {
   expect @free_bytes() == capacity - 512 * sectors.size and @store.tree.weight == weight
 }
 
+// Expects that a path is held exactly if it overlaps one that an unfinished move needs.
+fn Volume.audit_holds(self) {
+  held = @pending_moves().filter_map(move => match move.phase {
+    :offered => some("{move.from}/")
+    :copying | :complete => some("{move.to}/")
+    else => none
+  })
+
+  for path in paths {
+    names = path[1..].split('/').map(name => "{name}")
+    if held.any(other => other.starts_with("{path}/") or path.starts_with(other)) {
+      expect @store.check_not_held(names) fails :held(_)
+    } else {
+      expect @store.check_not_held(names) succeeds
+    }
+  }
+}
+
 // Expects that a volume which stayed mounted has nothing in memory that its disk lacks.
 fn Volume.audit_disk(self) {
   var remounted = copy self
@@ -309,6 +327,7 @@ fn audit_a_day(seed: Int, mix: Mix) {
     for volume in day.volumes {
       volume.audit_nodes()
       volume.audit_space()
+      volume.audit_holds()
       volume.audit_disk()
     }
   }

@@ -40,3 +40,25 @@ test "overlaps are found exactly as by comparing every pair" {
     }
   }
 }
+
+type Pick = Int where 0 <= it < 21
+
+test "held paths agree with a plain list, as they come and go" (calls: List<(Bool, Pick)>) {
+  all = short_paths()
+  var held = HeldPaths.new(), model = List<FolderPath>()
+  for (is_new, pick) in calls {
+    if is_new or model.is_empty() {
+      held.add(all[pick])
+      model.push(all[pick])
+    } else {
+      held.remove(model.remove(pick % model.size))
+    }
+
+    for other in all {
+      expect held.overlaps(other) == model.any(path => clash(path, other))
+    }
+  }
+
+  for path in model { held.remove(path) }
+  expect held.steps.is_empty()
+}

@@ -10,7 +10,7 @@ import ./first_layout
 import ./intent { Ending, Intent, MoveId, Phase, Progress, Receipt, Terms }
 import ./journal { Journal }
 import ./ledger { Ledger }
-import ./paths { FolderPath, SeparatePaths, overlap }
+import ./paths { FolderPath, SeparatePaths }
 import ./refusal { Refusal }
 import ./route { Route, path_of }
 import ./space { FreeSpace }
@@ -135,16 +135,15 @@ pub fn Store.check_mounted(self) {
 }
 
 pub fn Store.check_not_held(self, names: [Text]) {
-  for _, intent in @intents {
-    intent.each_held(held => {
-      if overlap(names, held) { fail Refusal.held(path_of(names)) }
-    })
-  }
+  if @ledger.held.overlaps(names) { fail Refusal.held(path_of(names)) }
 }
 
 // A move can hold these paths if they overlap neither each other nor those that are held already.
 pub fn Store.check_can_hold(self, paths: [FolderPath]) {
   separate = SeparatePaths.of(paths)
+  if not paths.any(path => @ledger.held.overlaps(path)) { return }
+
+  // The refusal names the path that overlaps the first one that's held.
   for _, intent in @intents {
     intent.each_held(held => {
       if separate.overlapping(held) is some(path) { fail Refusal.held(path_of(path)) }
@@ -288,7 +287,7 @@ pub fn Store.record(edit self, take intent: Intent, take draft: Draft = Draft.ne
 
 // Saves how far a copy has come, in the same write as the draft.
 pub fn Store.advance(edit self, id: MoveId, phase: Phase, progress: Progress, take draft: Draft) {
-  // The record's weight stays the same.
+  // The record's weight and the paths that it holds stay the same.
   require @phase_of(id) == :copying and phase is :copying | :complete
   claim @changed_only(old self, id) and identical(@receipts, old @receipts)
   claim if fails Refusal(_) {
@@ -423,7 +422,7 @@ fn Store.has_room_for(self, record: Record) -> Bool {
   second = @receipts_weight + @ledger.outgoing_weight
   fits_snapshot = first + second + growth <= limit
   if record.move is :put(offer) and offer.phase == :offered {
-    to_come = offer.receipt_weight() + @intents.map((_, intent) => intent.receipt_weight()).sum()
+    to_come = offer.receipt_weight() + @ledger.receipts_to_come
     return fits_snapshot and @receipts_weight + to_come <= limit / 2
   }
 
