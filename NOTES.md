@@ -28,6 +28,7 @@
 11. The bytes that a sweep reports are exactly what the volume's free space gains.
 12. However I fill a volume while its move is unfinished, it still mounts, and the move can still
     finish or retreat.
+13. A change to a lone volume that's refused writes nothing to its disk, and keeps nothing.
 
 Rules 1 to 5 hold for a job as if its folders were one.
 

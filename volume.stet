@@ -17,6 +17,11 @@ pub type Volume { store: Store }
   claim every pub method except [mount, clear_receipt] {
     identical(@store.receipts, old @store.receipts)
   }
+  // Rule 13. A volume includes its disk, with the disk's cache and traffic. The methods that are
+  // left out are never refused.
+  claim every pub method except [mount, sweep, unplug, unplug_after] {
+    if fails Refusal(_) { identical(self, old self) }
+  }
 
 spec fn keeps_hidden_nodes(was: Tree, now: Tree) -> Bool {
   every hidden: Set<NodeId> {
