@@ -114,8 +114,7 @@ pub fn Volume.write_file(edit self, path: Str, contents: [u8]) fails Unplugged |
     draft.add(:truncate(file))
   }
 
-  @store.append(edit draft, file, contents)
-  @store.commit(draft)
+  @store.commit_with(draft, file, contents)
 }
 
 pub fn Volume.make_folder(edit self, path: Str) fails Unplugged | Refusal {

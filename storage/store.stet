@@ -13,7 +13,7 @@ import ./ledger { Ledger }
 import ./paths { FolderPath, SeparatePaths }
 import ./refusal { Refusal }
 import ./route { Route, path_of }
-import ./space { FreeSpace }
+import ./space { Extent, FreeSpace }
 import ./tree { Branches, Contents, Edit, NodeId, Tree }
 
 // Anything less has too little room for an empty volume's own records.
@@ -235,16 +235,33 @@ pub fn Store.append(edit self, edit draft: Draft, file: NodeId, contents: [u8]) 
       and more.size == contents.size
   }
 
-  extents = @space.find(draft.next_sector, sectors_for(contents.size)) else fail Refusal.disk_full
+  extents = @place(edit draft, file, contents.size)
+  @fill(extents, contents)
+}
+
+// Appends bytes to a file and commits the draft, and writes nothing if that would be refused.
+pub fn Store.commit_with(edit self, take draft: Draft, file: NodeId, contents: [u8]) {
+  extents = @place(edit draft, file, contents.size)
+  if not @has_room_for(draft.edits, :nothing) { fail Refusal.catalog_full }
+  @fill(extents, contents)
+  @commit(draft)
+}
+
+// Chooses free sectors for some bytes, and has the draft append them to a file.
+fn Store.place(self, edit draft: Draft, file: NodeId, size: Size) -> List<Extent> {
+  extents = @space.find(draft.next_sector, sectors_for(size)) else fail Refusal.disk_full
+  if extents.last() is some(last) { draft.next_sector = last.end }
+  draft.add(:append(file, Contents { size, extents }))
+  extents
+}
+
+fn Store.fill(edit self, extents: [Extent], contents: [u8]) {
   var offset = 0
   for extent in extents {
     piece = contents[offset..].first_items(extent.sectors() * sector_size)
     @disk.write(extent.start, piece)
     offset += piece.size
-    draft.next_sector = extent.end
   }
-
-  draft.add(:append(file, Contents { size: contents.size, extents }))
 }
 
 pub fn Store.commit(edit self, take draft: Draft) {
@@ -334,7 +351,7 @@ fn Store.save(edit self, record: Record) {
   claim if succeeds { journal.write_deciding_sector returned _ }
   claim before Disk.write { journal.write_deciding_sector never returned _ }
 
-  if not @has_room_for(record) { fail Refusal.catalog_full }
+  if not @has_room_for(record.edits, record.move) { fail Refusal.catalog_full }
 
   @apply(record)
   encoded = bytes.encode(record)
@@ -415,13 +432,13 @@ fn Store.apply(edit self, record: Record) {
 // An offer that overflows the second takes the rest from the first. Receipts never do, counting
 // those that unfinished jobs will leave. So they can't stop a move that has begun, either from this
 // volume or onto it.
-fn Store.has_room_for(self, record: Record) -> Bool {
+fn Store.has_room_for(self, edits: [Edit], move: MoveChange) -> Bool {
   limit = @journal.snapshot_limit()
-  growth = record.edits.sum(change => Int(change.growth())) + @intents_growth(record.move)
+  growth = edits.sum(change => Int(change.growth())) + @intents_growth(move)
   first = @tree.weight + @ledger.incoming_weight
   second = @receipts_weight + @ledger.outgoing_weight
   fits_snapshot = first + second + growth <= limit
-  if record.move is :put(offer) and offer.phase == :offered {
+  if move is :put(offer) and offer.phase == :offered {
     to_come = offer.receipt_weight() + @ledger.receipts_to_come
     return fits_snapshot and @receipts_weight + to_come <= limit / 2
   }
