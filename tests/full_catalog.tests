@@ -24,3 +24,17 @@ test "a write that's refused for want of names writes nothing" {
     expect (volume.traffic(), volume.free_bytes()) == before
   }
 }
+
+test "a full catalog lets a byte be replaced with another, again and again" {
+  var volume = full_volume(), expected = full_volume()
+  for round in 0..1000 { volume.write_file("/f0", [u8.wrap(round)]) }
+
+  volume.mount()
+  expect volume.read_file("/f0") == [u8.wrap(999)]
+  expect volume.list("/") == expected.list("/")
+  for entry in volume.list("/")[1..] {
+    expect volume.read_file("/{entry.name}") == expected.read_file("/{entry.name}")
+  }
+
+  expect volume.write_file("/new", "") fails :catalog_full
+}
