@@ -307,3 +307,39 @@ pub fn save_offer_as(edit store: Store, kind: OldOffer) {
 
   store.mount()
 }
+
+type Sectors = Int where 0 <= it <= 6
+type FileName = Int where 0 <= it < 8
+type Room = Int where -10 <= it <= 130
+
+fn Store.write(edit self, name: Str, sectors: Size) {
+  file = @tree.child(root, name) else @tree.next_id
+  edits: List<Edit> = if file == @tree.next_id {
+    [:new_file(file), :link(root, name, file)]
+  } else {
+    [:truncate(file)]
+  }
+
+  @commit_with(Draft.new(edits), file, List.filled(sectors * sector_size, u8(1)))
+}
+
+// The twin has room to spare, so it shows what each write really takes.
+// The room can be below zero, as it can once a job is handed over.
+test "a write is refused exactly if it would grow the catalog past its capacity" (
+  writes: List<(FileName, Sectors, Room)>,
+) {
+  var twin = Store.format(uuid.max_value, 64 * sector_size, 8000)
+  for (name, sectors, room) in writes {
+    var store = copy twin
+    weight_before = twin.tree.weight
+    twin.write("{name}", sectors)
+    growth = twin.tree.weight - weight_before
+
+    store.tree.weight = store.journal.snapshot_limit() / 2 - room
+    if growth <= max(room, 0) {
+      expect store.write("{name}", sectors) succeeds
+    } else {
+      expect store.write("{name}", sectors) fails :catalog_full
+    }
+  }
+}
