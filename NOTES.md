@@ -74,6 +74,9 @@ Rules 1 to 5 hold for a job as if its folders were one.
   record of one that's handed over counts in the same way, and its hidden original is in the first.
 - A full catalog can't stop a move whose copy is complete, unless an earlier release copied its links
   wrongly and there's no room to mend them. Rule 4 comes first.
+- A full catalog accepts a rewrite whose contents take no more of it than the old ones. Contents take
+  20 bytes for each run of sectors, and go in the first free ones. So filling an empty file can be
+  refused, and so can a rewrite of the same size that lands in several gaps.
 - Copying a `Volume` value is like taking an image of its disk, and the copy has the same identity.
   If an out-of-date copy's records contradict the other volume's, recovery reports `mismatched` and
   changes nothing.

@@ -226,6 +226,7 @@ move's id, which is only tested.
   rightly, and that a single move leaves no receipt.
 - That a move off a volume takes none of its room for names while the second catalog has any, and
   that the volume mounts and the move ends however it's filled.
+- That a write is refused for want of names only if it would grow the catalog past its capacity.
 - That receipts fit in the catalog, can't stop a move that has begun, and give their room back.
 - That a sweep works on a full volume, frees its destinations at once, and saves each move whole or
   not at all when it's unplugged.

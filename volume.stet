@@ -94,6 +94,9 @@ pub fn Volume.read_file(edit self, path: Str) -> List<u8> fails Unplugged | Refu
 
 // Creates a file, or replaces the contents of one for all of its hard links. The old contents keep
 // their space until the new ones are safe. A symbolic link has to lead to a file that exists.
+//
+// Contents take room in the catalog for each run of sectors that they're in. So a full catalog lets
+// a file be rewritten, unless the new contents need more runs than the old.
 pub fn Volume.write_file(edit self, path: Str, contents: [u8]) fails Unplugged | Refusal {
   // A file that a move splits has a visible name, so it isn't among the hidden nodes.
   claim before Store.commit(_, draft) {

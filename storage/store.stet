@@ -434,7 +434,7 @@ fn Store.apply(edit self, record: Record) {
 // volume or onto it.
 fn Store.has_room_for(self, edits: [Edit], move: MoveChange) -> Bool {
   limit = @journal.snapshot_limit()
-  growth = edits.sum(change => Int(change.growth())) + @intents_growth(move)
+  growth = @tree.growth(edits) + @intents_growth(move)
   first = @tree.weight + @ledger.incoming_weight
   second = @receipts_weight + @ledger.outgoing_weight
   fits_snapshot = first + second + growth <= limit

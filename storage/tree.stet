@@ -131,6 +131,18 @@ pub fn Edit.growth(self) -> Size {
   }
 }
 
+// Returns the most that these edits can add to the weight. A rewrite starts by truncating its file,
+// which gives back the room of the old contents.
+pub fn Tree.growth(self, edits: [Edit]) -> Int {
+  old_extents = if edits.first() is some(:truncate(file)) {
+    @contents(file).extents.size
+  } else {
+    0
+  }
+
+  edits.sum(change => Int(change.growth())) - extent_weight * old_extents
+}
+
 pub fn Tree.apply(edit self, change: Edit, edit space: FreeSpace) {
   claim every hidden: Set<NodeId> {
     if (old self).hides(hidden) and change.avoids(hidden) { @has_kept(old self, hidden) }
