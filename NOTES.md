@@ -1,14 +1,14 @@
 # Notes
 
 ## Open questions
-- **Should a sweep drop a whole hidden folder too?** The ticket asks for as much room as it can give,
-  but rule 3 outranks that, so it drops only copies that are incomplete. A target with a complete
-  copy can't tell whether the source has handed over, and then the move can't retreat. A source that
-  has handed over can't tell whether the copy will ever be shown. If both swept, the files would be
-  lost. So those keep their room until the volumes meet, and aren't among the ids that are returned.
-- **What if the target had refused a job before it swept it?** That takes a recovery that's unplugged
-  before it discards the copy. The ticket names only canceling as a reason that outlasts a sweep.
-  But a retreat keeps its first reason, so the receipt gives the refusal, such as `disk_full`.
+- **Should a rewrite on a full catalog look for a longer run of sectors?** New contents go in the
+  first free sectors, as they always have. If those are in several gaps, they take more of the catalog
+  than the old contents did, and are refused even if a longer run is free. I read the rule as being
+  about the room that they'd really take. A rewrite of up to 512 bytes never meets this.
+- **Is it enough to say where an old move's links can still be wrong?** Rule 4 can't be kept in two
+  cases, both of which need one of the three releases before this one to have used the disks. In one,
+  the move can't be told from one that those releases began, which has to keep its rule. In the other,
+  the wrong links were already handed over. README.md gives both, under "Disks from earlier releases".
 
 ## Rules that must always hold
 1. Unplugging either volume, at any moment, never loses a file.
@@ -101,8 +101,10 @@ The rules above hold for a job too, with all of its folders as "the folder".
   Those entries and the receipt spell each path directly, with no symbolic links or dots.
 - A job ends on its source when the originals are deleted, or when a retreat has been settled with
   the target. So a canceled job is unfinished until the volumes meet, and so is a mismatched one.
-- A retreat keeps its first reason. Canceling a job that the target has refused doesn't change it.
+- A retreat keeps its first reason. Canceling a job that the target has refused doesn't change it,
+  and nor does sweeping it.
 - Receipts are listed in the order that their jobs ended. Clearing an id that has none is refused.
+  Clearing takes longer the more there are: 0.1 s for all of 10,000, and a minute for 200,000.
 - Receipts share the offers' second `catalog_capacity`, and a job sets its receipt's room aside as
   it starts. So they may get a new job or move off that volume refused, or push an offer into the
   first catalog, but take no other room.
@@ -114,6 +116,8 @@ The rules above hold for a job too, with all of its folders as "the folder".
   contents or of names.
 - It drops each incomplete copy on the volume, even one that has no contents yet. A job's copy is
   incomplete until all of its folders are there, and is swept as one.
+- It drops nothing else. A complete copy and a handed-over original keep their room until the volumes
+  meet, and their ids aren't returned.
 - It returns each swept id once, and the bytes freed. With nothing to sweep, it writes nothing.
 - If it's unplugged, each move is swept whole or not at all. The next sweep doesn't return those that
   the first one swept, but `pending_moves` shows them.

@@ -45,7 +45,15 @@ have taken effect. safemove.stet and volume.stet describe each one.
 
 Hard links within the folder still share their contents after a move. Symbolic links within it still
 lead to the same files, and are rewritten if they named its old place. A file that also has a hard
-link outside the folder stops the move, unless you pass `outside_links: :split`.
+link outside the folder stops the move, unless you pass `outside_links: :split`. A name in the hidden
+original of an unfinished move still counts as one, until recovery deletes that original.
+
+Copying a `Volume` is like taking an image of its disk, so **don't recover with an out-of-date copy.**
+That can report an outcome that isn't true of the copy, and can leave the real volume `mismatched` for
+good.
+
+Mounting a volume that's already mounted calls off an `unplug_after`. So to interrupt a mount, call
+`unplug()` first, and then `unplug_after`.
 
 ## Jobs and receipts
 A job's folders all move or all stay, and its source can tell you later which it was.
@@ -74,6 +82,9 @@ single move's rules, if two folders or two destinations overlap, or if the conte
 together. Once it's recorded, its source shows it in `pending_moves` or in `receipts` until you
 clear it, even if the call fails. Receipts take room, so clear them, or in time new jobs are refused
 with `catalog_full`. A single move leaves none.
+
+A job's list takes room for names on its target too, until the job ends. So a job can be refused with
+`catalog_full` where one folder that holds the same folders would fit.
 
 For links, a job's folders count as one. They can share files and link to each other, wherever each
 is going. `recover` and `pending_moves` give an entry for each folder, all with the job's id.

@@ -27,7 +27,8 @@ pub type BatchSectors = mover.BatchSectors
 pub const default_batch_sectors = 128
 
 // What to do if a file has hard links both inside and outside what moves, since two volumes can't
-// share contents. With `split`, the names outside keep the file and those inside get a copy.
+// share contents. With `split`, the names outside keep the file and those inside get a copy. A name
+// in the hidden original of an unfinished move counts as outside too.
 pub type OutsideLinks = refuse | split
 
 pub type MoveId = intent.MoveId
@@ -93,6 +94,9 @@ pub fn move_folder(
 //
 // Once the source has recorded the job, it's in `pending_moves` or `receipts` until its receipt is
 // cleared, even if this call fails. A job that's refused before that changes nothing.
+//
+// The list takes room for names on the target. So a job can be refused with `catalog_full` where
+// one folder that holds the same folders would fit.
 pub fn move_folders(
   edit source: Volume,
   folders: [FolderMove],
@@ -136,6 +140,9 @@ pub fn move_folders(
 
 // Finishes or undoes each unfinished move between two volumes, in either direction. It leaves alone
 // any move to or from a third volume. If it's interrupted, call it again.
+//
+// Don't pass an out-of-date copy of a volume. The outcome may not be true of that copy, and the
+// real volume may be left `mismatched` for good.
 pub fn recover(
   edit one: Volume,
   edit other: Volume,

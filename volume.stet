@@ -57,11 +57,14 @@ pub fn Volume.unplug(edit self) { @store.unplug(0) }
 
 // Pulls the disk out in the middle of a later call, after this many reads, writes and flushes. The
 // seed decides which of the sectors that weren't flushed are stored, dropped and garbled.
+//
+// Mounting a volume that's already mounted calls this off. To interrupt a mount, `unplug` it first.
 pub fn Volume.unplug_after(edit self, operations: Size, seed: Int = 0) {
   @store.unplug_after(operations, seed)
 }
 
-// Plugs the disk in, and reads the volume back from it. One that was mounted is unplugged first.
+// Plugs the disk in, and reads the volume back from it. One that was mounted is unplugged first,
+// which calls off any `unplug_after`.
 pub fn Volume.mount(edit self) fails Unplugged {
   claim never uses disk.Disk.write
 
