@@ -201,7 +201,8 @@ its end, as `move_folder`, `move_folders` and `recover` do. These limits apply t
   that no visible folder leads to. That a move's hidden folder is such a one is only tested.
 - None but `mount`, `cancel_move` and `sweep` changes an intent record. Mounting never writes to the
   disk.
-- A call that's refused leaves the volume exactly as it was, and doesn't touch its disk.
+- A method of `Volume` that fails and leaves it mounted, as a refusal does, has changed nothing in
+  memory and hasn't touched the disk.
 - A file that a move splits still has a visible name, but `write_file` won't rewrite it until the
   original is deleted or the move is called off. Finding those files is only tested.
 

@@ -17,10 +17,10 @@ pub type Volume { store: Store }
   claim every pub method except [mount, clear_receipt] {
     identical(@store.receipts, old @store.receipts)
   }
-  // Rule 13. A volume includes its disk, with the disk's cache and traffic. The methods that are
-  // left out are never refused.
-  claim every pub method except [mount, sweep, unplug, unplug_after] {
-    if fails Refusal(_) { identical(self, old self) }
+  // Rule 13. A call that fails without being unplugged was refused. It leaves the disk as it was,
+  // with its cache and its traffic.
+  claim every pub method {
+    if fails and @store.is_mounted() { identical(self, old self) }
   }
 
 spec fn keeps_hidden_nodes(was: Tree, now: Tree) -> Bool {

@@ -129,6 +129,8 @@ pub fn Store.unplug_after(edit self, operations: Size, seed: Int) {
   @disk.unplug_after(operations, seed)
 }
 
+pub spec fn Store.is_mounted(self) -> Bool { @disk.is_plugged_in }
+
 // What's in memory can be ahead of a disk that was unplugged, so call this before relying on it.
 pub fn Store.check_mounted(self) {
   if not @disk.is_plugged_in { fail Unplugged {} }
@@ -256,6 +258,8 @@ fn Store.place(self, edit draft: Draft, file: NodeId, size: Size) -> List<Extent
 }
 
 fn Store.fill(edit self, extents: [Extent], contents: [u8]) {
+  claim if fails { not @is_mounted() }
+
   var offset = 0
   for extent in extents {
     piece = contents[offset..].first_items(extent.sectors() * sector_size)
@@ -337,6 +341,7 @@ pub fn Store.clear_receipt(edit self, id: MoveId) {
 }
 
 fn Store.save(edit self, record: Record) {
+  claim if fails Unplugged(_) { not @is_mounted() }
   claim @id == old @id
   claim if fails Refusal(_) {
     identical(self, old self)
