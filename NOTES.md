@@ -65,7 +65,8 @@ Rules 1 to 5 hold for a job as if its folders were one.
 - A symbolic link in a hidden folder is followed like any other, so an absolute one leads to the
   visible files.
 - A symbolic link that has to be rewritten becomes an absolute one. It leads where it did when the
-  move began, even if a link or a folder that it passed through outside has changed since.
+  move began, even if a link or a folder that it passed through outside has changed since. If an old
+  disk doesn't record where that was, it goes by where the link leads when its move is recovered.
 - The target doesn't set room aside. If it's filled while a move is interrupted, the move retreats.
 - A folder can be moved off a volume that's full, since its offers have a second `catalog_capacity`
   to themselves. An offer takes room for its paths, its split files and the links that it rewrites.
