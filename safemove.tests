@@ -352,7 +352,7 @@ test "the same holds when volumes are swept, and a sweep drops just what it repo
 }
 
 // Mounts the image of a volume that was formatted to hold 1,024,000 bytes.
-pub fn from_image(image: [u8]) -> Volume fails disk.Unplugged {
+pub fn from_image(image: List<u8>) -> Volume fails disk.Unplugged {
   Volume { store: store.from_image(2639, image.utf8_lossy()) }
 }
 

@@ -244,8 +244,9 @@ test "a copy that the release before jobs began can be swept" {
 }
 
 // Mounts a disk of this many sectors. Each line has a sector's number and its first bytes in hex,
-// and all the rest are zeros.
-pub fn from_image(sectors: Size, image: Str) -> Store {
+// and all the rest are zeros. It's a Text so that the test runner doesn't damage it, since a disk
+// keeps what was flushed and no caller can supply an image.
+pub fn from_image(sectors: Size, image: Text) -> Store {
   var store = small_store()
   store.disk = Disk.new(sectors)
   for line in image.lines() {

@@ -18,9 +18,9 @@ const usb_copied_wrongly: [u8] = embed "old_disks/usb-copied-wrongly.hex"
 
 fn old_office(is_on_both: Bool) -> Office {
   if is_on_both {
-    Office { desk: from_image(desk_after_10), usb: from_image(usb_after_10) }
+    Office { desk: from_image(copy desk_after_10), usb: from_image(copy usb_after_10) }
   } else {
-    Office { desk: from_image(desk_after_0), usb: from_image(usb_after_0) }
+    Office { desk: from_image(copy desk_after_0), usb: from_image(copy usb_after_0) }
   }
 }
 
@@ -55,7 +55,7 @@ test "they do when a full catalog leaves no room to list them" {
 }
 
 fn wrongly_copied_office() -> Office {
-  office = Office { desk: from_image(desk_after_10), usb: from_image(usb_copied_wrongly) }
+  office = Office { desk: from_image(copy desk_after_10), usb: from_image(copy usb_copied_wrongly) }
   expect office.phases() == (:offered, :complete)
   office
 }
