@@ -232,7 +232,7 @@ pub fn Volume.cancel_move(edit self, id: MoveId) fails Unplugged | Refusal {
 pub fn Volume.sweep(edit self) -> Swept fails Unplugged {
   spec was = old @store
 
-  // Rule 11.
+  // Rule 10.
   claim if succeeds {
     result.freed_bytes == 512 * (@store.free_sectors() - was.free_sectors())
   }
@@ -242,7 +242,7 @@ pub fn Volume.sweep(edit self) -> Swept fails Unplugged {
   // Rule 3. Even if it's unplugged, the only records that change are those of incomplete copies.
   claim if was.files_records_by_id() { @store.has_only_swept(was) }
 
-  // Rules 3 and 10. Nothing changes but what's under those copies' hidden names.
+  // Rules 3 and 9. Nothing changes but what's under those copies' hidden names.
   claim if was.files_records_by_id() { drops_only_incomplete_copies(was, @store.tree) }
 
   // It returns each incomplete copy's id once, and has swept them all.

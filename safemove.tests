@@ -239,7 +239,7 @@ fn Day.clear_a_receipt(edit self, index: Size) {
   if not volume.ids_shown().has(id) { _ = @jobs.swap_remove(id) }
 }
 
-// Rules 10 and 11, even if the sweep is unplugged. Other moves' hidden folders are audited later.
+// Rules 9 and 10, even if the sweep is unplugged. Other moves' hidden folders are audited later.
 fn Day.sweep(edit self, index: Size) {
   edit volume = @volumes[index]
   var before = copy volume
@@ -272,7 +272,7 @@ fn Day.expect_swept_moves_retreat(self) {
   }
 }
 
-// Rules 7 and 9.
+// Rules 7 and 8.
 fn Day.expect_each_job_is_told_truly(edit self) {
   for id, edit job in @jobs {
     source = @volumes[job.source]

@@ -17,7 +17,7 @@ pub type Volume { store: Store }
   claim every pub method except [mount, clear_receipt] {
     identical(@store.receipts, old @store.receipts)
   }
-  // Rule 13. A call that fails without being unplugged was refused. It leaves the disk as it was,
+  // Rule 12. A call that fails without being unplugged was refused. It leaves the disk as it was,
   // with its cache and its traffic.
   claim every pub method {
     if fails and @store.is_mounted() { identical(self, old self) }

@@ -55,7 +55,7 @@ pub fn settle(
     fails or result is not :mismatched
   }
 
-  // Rule 9. However the call ends, a job is still unfinished or has one receipt, which is true.
+  // Rule 8. However the call ends, a job is still unfinished or has one receipt, which is true.
   spec is_job = (old source).has_unfinished(terms)
   claim if is_job {
     is_still_unfinished(old source, source, terms)

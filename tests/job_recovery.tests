@@ -1,4 +1,4 @@
-// Rules 7 and 9: a job that's unplugged at any moment.
+// Rules 7 and 8: a job that's unplugged at any moment.
 
 import safemove { Outcome, Phase, Receipt, Volume, recover }
 import ./closing { all_bytes, endings, friday, friday_office, moves_of, run }

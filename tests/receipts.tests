@@ -1,4 +1,4 @@
-// Rule 9: what a job's source says became of it.
+// Rule 8: what a job's source says became of it.
 
 import safemove { Outcome, Receipt, Unplugged, move_folder, recover }
 import ./closing {
