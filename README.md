@@ -133,15 +133,28 @@ folders doesn't slow other changes to its volumes.
 Disks that earlier releases wrote still open, and their moves can be resumed or swept. An earlier
 release may not read a disk once this one has recorded a move on it, or changed it during one.
 
-The first two releases didn't record where a folder's symbolic links led when its move began. So the
-links of such a move go by where they lead at recovery. If one passes through a link or a folder
-outside that has changed since, it may lead to another file than it first did.
+This is release 6. To tell which release another copy of the package is, look in its saved/ folder
+for the file with the highest number. No call says which release wrote a disk, so go by the programs
+that have used it.
 
-The next three releases took such a move to have no links to rewrite, so it matters if one of them
-has used its disks since:
-- It may have saved the move again, with an empty list. That's noticed if any of the links names the
-  folder directly, as "/a/scan" and "../a/scan" do in /a. If they all come in some other way, such as
-  through a link outside, they're left as they are.
+| Release | Highest file in saved/ | Commit | What it added |
+|-|-|-|-|
+| 1 | 0001 | c83dd65 | It moves a folder, and recovers the move. |
+| 2 | 0001 | 07baa19 | A split file stays held until its original is deleted. Its disks are like release 1's. |
+| 3 | 0002 | dcebe84 | A move records where its symbolic links led when it began. |
+| 4 | 0003 | 7e33545 | It has `move_folders` and receipts. |
+| 5 | 0004 | 22a589a | It has `sweep`. |
+| 6 | 0005 or 0006 | | It rewrites the links of moves that release 1 or 2 began. |
+
+Releases 1 and 2 didn't record where a folder's symbolic links led when its move began. So the links
+of such a move go by where they lead at recovery. If one passes through a link or a folder outside
+that has changed since, it may lead to another file than it first did.
+
+Releases 3 to 5 took such a move to have no links to rewrite. If one of them has used its disks
+since, its links can still be wrong in two cases:
+- That release may have saved the move again, with an empty list of links. That's noticed if any of
+  the links names the folder directly, as "/a/scan" and "../a/scan" do in /a. If they all come in some
+  other way, such as through a link outside, they're left as they are.
 - It may have copied links with their old targets. Recovery mends those before the decisive write,
   and retreats if the target has no room to. If that release made the decisive write, they stay wrong.
 

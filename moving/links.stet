@@ -40,34 +40,6 @@ pub fn coming_in(tree: Tree, folders: [Route]) -> InwardLinks {
   links
 }
 
-// Returns the links that an offer has to rewrite. If it has no list, they go by where they lead
-// now.
-pub fn to_rewrite(tree: Tree, folders: [Route], saved: InwardLinks) -> InwardLinks {
-  has_list = match saved.listing {
-    :listed => true
-    :unlisted => false
-    :unsure => saved.ways.size > 0 or not folders.any(folder => has_link_that_names(tree, folder))
-  }
-
-  if has_list { saved } else { coming_in(tree, folders) }
-}
-
-// Whether a link under a folder spells out the folder's place. Such a link came in when the move
-// began, since all that it passes on the way is held. So any true list would have it.
-fn has_link_that_names(tree: Tree, folder: Route) -> Bool {
-  var is_found = false
-  each_under(tree, folder, found => {
-    :symlink(target) = tree.node(found.node()).body else return
-    names = target.split('/').map(name => "{name}").filter(name => name is not "" | ".")
-    ups = names.find_where(name => name != "..") else return
-    depth = if target.starts_with("/") { 0 } else { max(found.names.size - 1 - ups, 0) }
-    if depth >= folder.names.size or names[ups..].has("..") { return }
-    if names[ups..].starts_with(folder.names[depth..]) { is_found = true }
-  })
-
-  is_found
-}
-
 // Finds which folder a route is in, without trying each.
 type Tops { positions: Map<NodeId, Size>, depths: List<Int> }
 

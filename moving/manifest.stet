@@ -3,14 +3,13 @@
 // The work is counted in units, one for each name and one for each sector of contents. So a single
 // number says how far a copy has come, and a batch is a range of units. The folders can't change
 // while they're offered, so the manifest is worked out again when a move resumes, and never saved.
-// What's outside them can change, so the manifest only learns of that from the offer, unless
-// that's too old to list its links. Even then, the units stay the same.
+// What's outside them can change, but that only bears on the links' new targets, and never on the
+// units.
 
 import ../storage/disk { sector_size, sectors_for }
-import ../storage/intent { Intent, InwardLinks, Terms }
+import ../storage/intent { InwardLinks, Terms }
 import ../storage/route { Route, each_under }
 import ../storage/tree { Contents, Edit, NodeId, Tree }
-import ./links
 
 // Bytes to read from the source, starting at a sector, and append to a file on the target.
 pub data Run { file: NodeId, sector: Size, size: Size }
@@ -49,13 +48,18 @@ spec fn has_no_gaps(items: [Item]) -> Bool {
   every i in 1..items.size { items[i].start == items[i - 1].end }
 }
 
-pub fn Manifest.of(tree: Tree, folders: [Route], offer: Intent, first_node: NodeId) -> Manifest {
+pub fn Manifest.of(
+  tree: Tree,
+  folders: [Route],
+  terms: Terms,
+  inward: InwardLinks,
+  first_node: NodeId,
+) -> Manifest {
   var manifest = Manifest { first_node, end_node: first_node + folders.size }
   var copies = Map<NodeId, NodeId>()
-  inward = links.to_rewrite(tree, folders, offer.inward_links)
   for index, folder in folders {
     copies[folder.node()] = first_node + index
-    manifest.add_folder(tree, folder, offer.terms, inward, edit copies)
+    manifest.add_folder(tree, folder, terms, inward, edit copies)
   }
 
   manifest
@@ -101,19 +105,13 @@ fn Manifest.add_folder(
   })
 }
 
-// Returns the edits that replace a complete copy's links, where they've wrongly kept their targets.
-// An earlier release copied them so, if it resumed an offer that had no list of links.
-pub fn Manifest.mends(self, source: Tree, target: Tree) -> List<Edit> {
-  var edits = List<Edit>()
+// Visits each symbolic link that gets a new target, with its id on the source and the two edits
+// that make and name its copy.
+pub fn Manifest.each_rewritten_link(self, visit: fn(NodeId, Edit, Edit)) {
   for rewrite in @rewrites {
     :new_node(create, link) = @items[rewrite.item].task else panic("a link is a new node")
-    :link(folder, name, id) = link else panic("a new node gets a name")
-    if target.node(id).body == source.node(rewrite.original).body {
-      edits.extend([:unlink(folder, name), create, link])
-    }
+    visit(rewrite.original, create, link)
   }
-
-  edits
 }
 
 // Returns how many sectors the files' contents take.

@@ -21,7 +21,7 @@ fn manifest_of(tree: Tree, names: [Text]) -> Manifest {
   folders = names.map(name => Pair { from: [name], to: ["archive", name] })
   terms = Terms { id, source: id, target: id, folders, is_job: names.size > 1 }
   routes = names.map(name => resolve(tree, "/{name}"))
-  Manifest.of(tree, routes, Intent { terms, phase: :offered }, 50)
+  Manifest.of(tree, routes, terms, InwardLinks {}, 50)
 }
 
 fn sample() -> Manifest { manifest_of(sample_tree(), ["scans"]) }

@@ -1,5 +1,6 @@
 // Carries out the protocol's steps on two stores.
 
+import ../old_disks
 import ../storage/intent { Ending, Intent, MoveId, Phase, Progress, Terms }
 import ../storage/paths { FolderPath }
 import ../storage/refusal { Refusal }
@@ -306,7 +307,7 @@ fn take_step(
       batch,
     )
     :hand_over => {
-      mend_links(source, edit target, manifest else panic("the folder is offered"))
+      old_disks.mend_links(source, edit target, manifest else panic("the folder is offered"))
       hand_over(edit source, terms)
     }
     :publish => publish(edit target, terms)
@@ -332,7 +333,8 @@ fn manifest_of(source: Store, offer: Intent, first_node: NodeId) -> Manifest {
     held_slot(source, folder.from).route() else panic("an offered folder can't be removed")
   })
 
-  Manifest.of(source.tree, folders, offer, first_node)
+  inward = old_disks.links_to_rewrite(source.tree, folders, offer.inward_links)
+  Manifest.of(source.tree, folders, offer.terms, inward, first_node)
 }
 
 // Records the move on the target, and starts the hidden copy. Anything may have happened there
@@ -449,13 +451,6 @@ spec fn does_all(edits: [Edit], tasks: [Task]) -> Bool {
     :hard_link(link) => final == link
     :contents(run) => final is :append(file, more) and file == run.file and more.size == run.size
   }
-}
-
-// This writes nothing unless an earlier release made part of the copy. If it's refused, the move
-// retreats.
-fn mend_links(source: Store, edit target: Store, manifest: Manifest) {
-  edits = manifest.mends(source.tree, target.tree)
-  if not edits.is_empty() { target.commit(Draft.new(edits)) }
 }
 
 // The decisive write. It hides the originals, and records that the folders are the target's.

@@ -3,6 +3,7 @@
 
 import bytes { Bytes }
 import uuid { Uuid }
+import ../old_disks { Listing, TermsV1 }
 import ./paths { FolderPath }
 import ./refusal { Refusal }
 import ./route { path_of }
@@ -26,14 +27,8 @@ pub data Terms { id: MoveId, source: Uuid, target: Uuid, folders: Pairs, is_job:
 pub Terms is Bytes {
   version = 2
 
-  fn upgrade(take old: TermsV1) -> Terms {
-    folder = Pair { from: old.from, to: old.to }
-    Terms { id: old.id, source: old.source, target: old.target, folders: [folder] }
-  }
+  fn upgrade(take old: TermsV1) -> Terms { old.upgraded() }
 }
-
-data TermsV1 { id: MoveId, source: Uuid, target: Uuid, from: FolderPath, to: FolderPath }
-pub TermsV1 is Bytes
 
 // How far a move has come, as one volume knows it.
 pub type Phase =
@@ -57,19 +52,17 @@ pub data Progress {
 // after that folder's new path, such as "/signed/order".
 pub data Way { folder: Size, rest: Text }
 
-// Whether an offer's links were listed when its move began.
-pub type Listing =
-  | listed
-  | unlisted  // The first two releases saved no list.
-  | unsure    // The next three saved one, but also gave an empty one to an offer that had none.
-
-// The symbolic links in a move's folders that lead into one of them from outside.
+// The symbolic links in a move's folders that lead into one of them from outside, and the `Way` of
+// each. A way's two halves are in separate maps because that's how they're saved: `rests` is from
+// when a move had one folder, and `folders` was added beside it so that those offers still decode.
 pub data InwardLinks {
-  ways: Map<NodeId, Text> = Map(),
+  rests: Map<NodeId, Text> = Map(),
   folders: Map<NodeId, Size> = Map(),  // This leaves out the links that lead into the first folder.
   weight: Size = 0,
   listing: Listing = :unsure,
 }
+
+pub InwardLinks is Bytes { rests as "ways" }
 
 pub fn InwardLinks.add(edit self, link: NodeId, take way: Way) {
   @weight += name_weight(way.rest)
@@ -78,12 +71,12 @@ pub fn InwardLinks.add(edit self, link: NodeId, take way: Way) {
     @folders[link] = way.folder
   }
 
-  @ways[link] = way.rest
+  @rests[link] = way.rest
 }
 
 // Returns a symbolic link's target on the target volume, or none if it stays as it is.
 pub fn InwardLinks.new_target(self, link: NodeId, terms: Terms) -> Text? {
-  rest = try @ways.get(link)
+  rest = try @rests.get(link)
   path_of(terms.folders[@folders.get(link) else 0].to) + rest
 }
 

@@ -5,8 +5,8 @@
 
 import bytes { Bytes }
 import uuid { Uuid }
+import ../old_disks { RecordV1 }
 import ./disk { Disk, Traffic, Unplugged, sector_size, sectors_for }
-import ./first_layout
 import ./intent { Ending, Intent, MoveId, Phase, Progress, Receipt, Terms }
 import ./journal { Journal }
 import ./ledger { Ledger }
@@ -30,31 +30,21 @@ data Snapshot {
 Snapshot is Bytes { is_saved = true }
 
 // What a write does to the records of moves.
-type MoveChange =
+pub type MoveChange =
   | nothing
   | put(Intent)
   | advance(MoveId, Phase, Progress)  // This leaves out the terms, which can be long.
   | forget(MoveId)                    // A job leaves its receipt in the same write.
   | clear_receipt(MoveId)
 
-data Record { edits: List<Edit>, move: MoveChange = :nothing }
+pub data Record { edits: List<Edit>, move: MoveChange = :nothing }
 
 Record is Bytes {
   is_saved = true
   version = 2
 
-  fn upgrade(take old: RecordV1) -> Record {
-    saved = old.move else return Record { edits: old.edits }
-    move = saved.intent.map(intent => MoveChange.put(intent)) else MoveChange.forget(saved.id)
-    Record { edits: old.edits, move }
-  }
+  fn upgrade(take old: RecordV1) -> Record { old.upgraded() }
 }
-
-data RecordV1 { edits: List<Edit>, move: IntentChange? = none }
-RecordV1 is Bytes
-
-// With no intent, the move is forgotten.
-data IntentChange { id: MoveId, intent: Intent? }
 
 // A change that's being put together. Dropping it leaves the store as it was.
 pub type Draft {
@@ -103,10 +93,6 @@ pub fn Store.mount(edit self) {
   @data_sectors = snapshot.data_sectors
   @tree = snapshot.tree
   @intents = snapshot.intents
-  if first_layout.fits_snapshot(opened.snapshot) {
-    for _, edit intent in @intents { intent.inward_links.listing = :unlisted }
-  }
-
   @ledger = Ledger.new()
   for _, intent in @intents { @ledger.add(intent) }
   @receipts = snapshot.receipts
@@ -114,13 +100,10 @@ pub fn Store.mount(edit self) {
   @space = empty_space(@journal, @data_sectors)
   @tree.occupy_all(edit @space)
   for saved in opened.records {
-    var record = bytes.try_decode<Record>(saved) else panic("its checksum matched")
-    if edit record.move is :put(intent) and first_layout.fits_record(saved) {
-      intent.inward_links.listing = :unlisted
-    }
-
-    @apply(record)
+    @apply(bytes.try_decode<Record>(saved) else panic("its checksum matched"))
   }
+
+  old_disks.mark_unlisted(edit @intents, opened)
 }
 
 pub fn Store.unplug(edit self, seed: Int) { @disk.unplug(seed) }

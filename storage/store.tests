@@ -158,8 +158,8 @@ test "an intent record is saved in the same write as its edits" {
   }
 }
 
-// Two disks as the release before jobs left them, in hex, by sector. /a holds a page and a link to
-// "/a/page", and is moving to /b. The offer is in a snapshot, and the first batch is in a record.
+// Two disks as release 3 left them, in hex, by sector. /a holds a page and a link to "/a/page",
+// and is moving to /b. The offer is in a snapshot, and the first batch is in a record.
 const old_source: List<(Size, Text)> = [
   (0, "d02fcbc3931d78180000000000000000080000000000000005"),
   (
@@ -221,7 +221,7 @@ fn mounted(sectors: [(Size, Text)]) -> Store {
   store
 }
 
-test "a move that the release before jobs began can be finished" {
+test "a move that release 3 began can be finished" {
   var source = mounted(old_source), target = mounted(old_target)
   terms = source.intents.values()[0].terms
   expect target.intents[terms.id].progress.copied == 2
@@ -234,7 +234,7 @@ test "a move that the release before jobs began can be finished" {
   expect source.tree.child(root, "a") is none and source.free_sectors() == 2
 }
 
-test "a copy that the release before jobs began can be swept" {
+test "a copy that release 3 began can be swept" {
   var source = mounted(old_source), target = mounted(old_target)
   terms = source.intents.values()[0].terms
   mover.sweep(edit target, terms)
@@ -262,9 +262,9 @@ pub fn from_image(sectors: Size, image: Text) -> Store {
 
 // How earlier releases saved an offer, and the links that it has to rewrite.
 pub type OldOffer =
-  | listless_record    // The first two saved no list, in a record
+  | listless_record    // Releases 1 and 2 saved no list, in a record
   | listless_snapshot  // or in a snapshot.
-  | with_list          // The next three saved one for their own offers,
+  | with_list          // Releases 3 to 5 saved one for their own offers,
   | with_list_lost     // and an empty one for an offer that had none.
 
 data Listless { terms: Terms, phase: Phase, progress: Progress, linked_outside: Set<NodeId> }
@@ -294,7 +294,7 @@ pub fn save_offer_as(edit store: Store, kind: OldOffer) {
     :with_list | :with_list_lost => {
       folder = resolve(tree, path_of(terms.folders[0].from))
       found = if kind == :with_list { links.coming_in(tree, [folder]) } else { InwardLinks {} }
-      inward_links = OldList { ways: found.ways, weight: found.weight }
+      inward_links = OldList { ways: found.rests, weight: found.weight }
       intents = Map.of_pairs([(terms.id, WithList { terms, phase, linked_outside, inward_links })])
       bytes.encode(ListingSnapshot { id, data_sectors, tree, intents })
     }

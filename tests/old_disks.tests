@@ -1,10 +1,10 @@
-// Moves that an earlier release began.
+// Moves that an earlier release began. old_disks.stet says what each release saved.
 
 import safemove { from_image }
 import ./closing { fill_catalog }
 import ./office { Office, Pulled, look_at }
 
-// The release at 07baa19 wrote these. The desk has /a/scan, and the links /a/see to "/a/scan" and
+// Release 2 wrote these. The desk has /a/scan, and the links /a/see to "/a/scan" and
 // /a/up to "../a/scan". The disk has an unrelated /a/scan. /a is moving to /b, and the disk was
 // pulled after no operations, or after 10.
 const desk_after_0: [u8] = embed "old_disks/desk-after-0.hex"
@@ -12,8 +12,7 @@ const usb_after_0: [u8] = embed "old_disks/usb-after-0.hex"
 const desk_after_10: [u8] = embed "old_disks/desk-after-10.hex"
 const usb_after_10: [u8] = embed "old_disks/usb-after-10.hex"
 
-// The release at 22a589a then resumed the second of those, and was pulled once the copy was
-// complete.
+// Release 5 then resumed the second of those, and was pulled once the copy was complete.
 const usb_copied_wrongly: [u8] = embed "old_disks/usb-copied-wrongly.hex"
 
 fn old_office(is_on_both: Bool) -> Office {
@@ -32,7 +31,7 @@ fn expect_arrived(edit office: Office) {
   expect look_at(edit office.desk, "/a") is none and office.phases() == (none, none)
 }
 
-test "links arrive right when the second release began their move" {
+test "links arrive right when release 2 began their move" {
   var office = old_office(each(true, false))
   expect office.recover() == [:moved]
   expect_arrived(edit office)
@@ -60,7 +59,7 @@ fn wrongly_copied_office() -> Office {
   office
 }
 
-test "links that an earlier release copied with their old targets are mended" {
+test "links that release 5 copied with their old targets are mended" {
   var office = wrongly_copied_office()
   _ = office.interrupt(each(Pulled.all), each(0..10), each(0..3), (edit both) => {
     _ = both.recover()
