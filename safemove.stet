@@ -10,6 +10,7 @@ import ./moving/mover
 import ./storage/disk
 import ./storage/intent { Intent, Pair, Terms }
 import ./storage/refusal
+import ./storage/room
 import ./storage/route { Slot, hidden_prefix, locate, path_of, resolve, resolve_to_read }
 import ./storage/store { Draft, Store }
 import ./storage/tree { Branches, NodeId, Tree }

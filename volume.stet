@@ -2,7 +2,7 @@
 
 part of safemove
 
-pub type CatalogCapacity = store.CatalogCapacity
+pub type CatalogCapacity = room.CatalogCapacity
 pub type Traffic = disk.Traffic
 
 // A small file system on a simulated disk. Paths start with "/". A call that changes a volume takes

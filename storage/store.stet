@@ -9,15 +9,12 @@ import ../old_disks { RecordV1 }
 import ./disk { Disk, Traffic, Unplugged, sector_size, sectors_for }
 import ./intent { Ending, Intent, MoveId, Phase, Progress, Receipt, Terms }
 import ./journal { Journal }
-import ./ledger { Ledger }
-import ./paths { FolderPath, SeparatePaths }
+import ./paths { FolderPath, HeldPaths, SeparatePaths }
 import ./refusal { Refusal }
+import ./room { CatalogCapacity, Room, snapshot_limit_for }
 import ./route { Route, path_of }
 import ./space { Extent, FreeSpace }
 import ./tree { Branches, Contents, Edit, NodeId, Tree }
-
-// Anything less has too little room for an empty volume's own records.
-pub type CatalogCapacity = Size where it >= 1024
 
 data Snapshot {
   id: Uuid,
@@ -65,20 +62,28 @@ pub type Store {
   pub readonly tree: Tree,
   pub readonly intents: Map<MoveId, Intent> = Map(),
   pub readonly receipts: List<Receipt> = [],  // These are in the order that their jobs ended.
-  receipts_weight: Size = 0,
-  ledger: Ledger = Ledger.new(),
+  // These two follow from the records and the receipts, and are never saved.
+  room: Room,
+  held: HeldPaths = HeldPaths.new(),
 }
 
 pub fn Store.format(id: Uuid, capacity: Size, catalog_capacity: CatalogCapacity) -> Store {
-  // With twice the room, a full catalog still leaves space for many records between snapshots.
-  snapshot_limit = 2 * catalog_capacity
+  snapshot_limit = snapshot_limit_for(catalog_capacity)
   data_sectors = sectors_for(capacity)
   tree = Tree.new()
   var disk = Disk.new(journal.sectors_needed(snapshot_limit) + data_sectors)
   snapshot = Snapshot { id, data_sectors, tree, intents: Map() }
   journal.format(edit disk, snapshot_limit, bytes.encode(snapshot))
   opened = journal.open(edit disk).journal
-  Store { disk, journal: opened, data_sectors, space: empty_space(opened, data_sectors), id, tree }
+  Store {
+    disk,
+    journal: opened,
+    data_sectors,
+    space: empty_space(opened, data_sectors),
+    id,
+    tree,
+    room: Room.new(opened.snapshot_limit()),
+  }
 }
 
 // Plugs the disk in, and replaces all that's in memory with what the disk holds.
@@ -93,10 +98,11 @@ pub fn Store.mount(edit self) {
   @data_sectors = snapshot.data_sectors
   @tree = snapshot.tree
   @intents = snapshot.intents
-  @ledger = Ledger.new()
-  for _, intent in @intents { @ledger.add(intent) }
   @receipts = snapshot.receipts
-  @receipts_weight = @receipts.sum(receipt => receipt.weight())
+  @room = Room.new(@journal.snapshot_limit())
+  @held = HeldPaths.new()
+  for _, intent in @intents { track(intent, edit @room, edit @held) }
+  for receipt in @receipts { @room.add_receipt(receipt) }
   @space = empty_space(@journal, @data_sectors)
   @tree.occupy_all(edit @space)
   for saved in opened.records {
@@ -120,13 +126,13 @@ pub fn Store.check_mounted(self) {
 }
 
 pub fn Store.check_not_held(self, names: [Text]) {
-  if @ledger.held.overlaps(names) { fail Refusal.held(path_of(names)) }
+  if @held.overlaps(names) { fail Refusal.held(path_of(names)) }
 }
 
 // A move can hold these paths if they overlap neither each other nor those that are held already.
 pub fn Store.check_can_hold(self, paths: [FolderPath]) {
   separate = SeparatePaths.of(paths)
-  if not paths.any(path => @ledger.held.overlaps(path)) { return }
+  if not paths.any(path => @held.overlaps(path)) { return }
 
   // The refusal names the path that overlaps the first one that's held.
   for _, intent in @intents {
@@ -391,8 +397,8 @@ fn Store.apply(edit self, record: Record) {
   match record.move {
     :nothing => {}
     :put(intent) => {
-      if @intents.get(intent.terms.id) is some(earlier) { @ledger.remove(earlier) }
-      @ledger.add(intent)
+      if @intents.get(intent.terms.id) is some(earlier) { untrack(earlier, edit @room, edit @held) }
+      track(intent, edit @room, edit @held)
       @intents[intent.terms.id] = intent
     }
     :advance(id, phase, progress) => {
@@ -401,37 +407,37 @@ fn Store.apply(edit self, record: Record) {
       intent.progress = progress
     }
     :forget(id) => if @intents.swap_remove(id) is some(ended) {
-      @ledger.remove(ended)
+      untrack(ended, edit @room, edit @held)
       if ended.receipt() is some(receipt) {
-        @receipts_weight += receipt.weight()
+        @room.add_receipt(receipt)
         @receipts.push(receipt)
       }
     }
     :clear_receipt(id) => {
       index = @receipts.find_where(receipt => receipt.id == id) else panic("it was just found")
-      @receipts_weight -= @receipts.remove(index).weight()
+      @room.remove_receipt(@receipts.remove(index))
     }
   }
 }
 
-// A snapshot's room is two catalogs. The first is for the tree and the moves onto this volume. The
-// second is for receipts and the moves off it, so those can start when the first is full.
-//
-// An offer that overflows the second takes the rest from the first. Receipts never do, counting
-// those that unfinished jobs will leave. So they can't stop a move that has begun, either from this
-// volume or onto it.
-fn Store.has_room_for(self, edits: [Edit], move: MoveChange) -> Bool {
-  limit = @journal.snapshot_limit()
-  growth = @tree.growth(edits) + @intents_growth(move)
-  first = @tree.weight + @ledger.incoming_weight
-  second = @receipts_weight + @ledger.outgoing_weight
-  fits_snapshot = first + second + growth <= limit
-  if move is :put(offer) and offer.phase == :offered {
-    to_come = offer.receipt_weight() + @ledger.receipts_to_come
-    return fits_snapshot and @receipts_weight + to_come <= limit / 2
-  }
+// Counts a record's weight, and holds its paths.
+fn track(intent: Intent, edit room: Room, edit held: HeldPaths) {
+  room.add_intent(intent)
+  intent.each_held(path => held.add(path))
+}
 
-  growth <= 0 or (fits_snapshot and first + growth <= limit / 2)
+fn untrack(intent: Intent, edit room: Room, edit held: HeldPaths) {
+  room.remove_intent(intent)
+  intent.each_held(path => held.remove(path))
+}
+
+fn Store.has_room_for(self, edits: [Edit], move: MoveChange) -> Bool {
+  growth = @tree.growth(edits) + @intents_growth(move)
+  if move is :put(offer) and offer.phase == :offered {
+    @room.fits_offer(@tree, growth, offer)
+  } else {
+    @room.fits(@tree, growth)
+  }
 }
 
 fn Store.intents_growth(self, move: MoveChange) -> Int {

@@ -132,9 +132,9 @@ test "a job's record and its receipt are no larger than their weights" (
   expect bytes.encode(store.snapshot()).size - size_before <= intent.weight()
 
   store.apply(Record { edits: [], move: :forget(intent.terms.id) })
-  expect bytes.encode(store.snapshot()).size - size_before <= store.receipts_weight
-  expect store.ledger.incoming_weight + store.ledger.outgoing_weight == 0
-  expect store.receipts_weight <= intent.receipt_weight()
+  expect bytes.encode(store.snapshot()).size - size_before <= store.room.receipts
+  expect store.room.incoming + store.room.outgoing == 0
+  expect store.room.receipts <= intent.receipt_weight()
 }
 
 test "an intent record is saved in the same write as its edits" {
@@ -311,7 +311,7 @@ pub fn save_offer_as(edit store: Store, kind: OldOffer) {
 
 type Sectors = Int where 0 <= it <= 6
 type FileName = Int where 0 <= it < 8
-type Room = Int where -10 <= it <= 130
+type RoomLeft = Int where -10 <= it <= 130
 
 fn Store.write(edit self, name: Str, sectors: Size) {
   file = @tree.child(root, name) else @tree.next_id
@@ -327,7 +327,7 @@ fn Store.write(edit self, name: Str, sectors: Size) {
 // The twin has room to spare, so it shows what each write really takes.
 // The room can be below zero, as it can once a job is handed over.
 test "a write is refused exactly if it would grow the catalog past its capacity" (
-  writes: List<(FileName, Sectors, Room)>,
+  writes: List<(FileName, Sectors, RoomLeft)>,
 ) {
   var twin = Store.format(uuid.max_value, 64 * sector_size, 8000)
   for (name, sectors, room) in writes {
