@@ -120,7 +120,7 @@ pub fn Volume.write_file(edit self, path: Str, contents: [u8]) fails Unplugged |
     draft.add(:truncate(file))
   }
 
-  @store.commit_with(draft, file, contents)
+  @store.append_and_commit_if_room(draft, file, contents)
 }
 
 pub fn Volume.make_folder(edit self, path: Str) fails Unplugged | Refusal {

@@ -414,7 +414,7 @@ fn draft_of(edit source: Store, edit target: Store, take tasks: List<Task>) -> D
     <= 512 * (old tasks).sum(task => task.units())
 
   // Each file gets the bytes that were just read from its own run of sectors.
-  claim before Store.append(_, _, file, contents) {
+  claim before Store.append_without_room_check(_, _, file, contents) {
     last Store.read_run(_, sector, size) returned bytes
       and bytes == contents
       and (old tasks).has(:contents(Run { file, sector, size }))
@@ -431,7 +431,10 @@ fn draft_of(edit source: Store, edit target: Store, take tasks: List<Task>) -> D
         draft.add(link)
       }
       :hard_link(link) => draft.add(link)
-      :contents(run) => target.append(edit draft, run.file, source.read_run(run.sector, run.size))
+      :contents(run) => {
+        contents = source.read_run(run.sector, run.size)
+        target.append_without_room_check(edit draft, run.file, contents)
+      }
     }
   }
 

@@ -149,7 +149,8 @@ pub fn Intent.each_held<E>(self, visit: fn(FolderPath) fails E) fails E {
 // has yet to give its folders, so that a full catalog can't stop a move that has been copied.
 pub fn Intent.weight(self) -> Size {
   names_to_come = match @phase {
-    :offered => @terms.hide(List.filled(@terms.folders.size, 0), 0).sum(change => change.growth())
+    :offered =>
+      @terms.hide(List.filled(@terms.folders.size, 0), 0).sum(change => change.weight_added())
     :copying | :complete => @terms.folders.sum(folder => name_weight(folder.to[folder.to.size - 1]))
     :withdrawn | :handed_over | :published | :swept => 0
   }

@@ -215,8 +215,9 @@ pub fn Store.read_run(edit self, sector: Size, size: Size) -> List<u8> {
 }
 
 // Writes bytes to free sectors, and has the draft append them to a file. The file's size so far has
-// to be a whole number of sectors.
-pub fn Store.append(edit self, edit draft: Draft, file: NodeId, contents: [u8]) {
+// to be a whole number of sectors. The catalog isn't asked until the draft is saved, so this is for
+// a draft that's still growing, such as a batch. If that's refused, the writing was wasted.
+pub fn Store.append_without_room_check(edit self, edit draft: Draft, file: NodeId, contents: [u8]) {
   claim identical(self, Store { ..old self, disk: @disk })
   claim if succeeds {
     draft.edits.size == old draft.edits.size + 1
@@ -230,8 +231,9 @@ pub fn Store.append(edit self, edit draft: Draft, file: NodeId, contents: [u8]) 
   @fill(extents, contents)
 }
 
-// Appends bytes to a file and commits the draft, and writes nothing if that would be refused.
-pub fn Store.commit_with(edit self, take draft: Draft, file: NodeId, contents: [u8]) {
+// Appends bytes to a file and commits the draft. It asks the catalog for room first, so it writes
+// nothing if it's refused.
+pub fn Store.append_and_commit_if_room(edit self, take draft: Draft, file: NodeId, contents: [u8]) {
   extents = @place(edit draft, file, contents.size)
   if not @has_room_for(draft.edits, :nothing) { fail Refusal.catalog_full }
   @fill(extents, contents)

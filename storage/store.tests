@@ -14,7 +14,7 @@ fn Store.add_file(edit self, name: Str, contents: [u8]) {
   file = @tree.next_id
   draft.add(:new_file(file))
   draft.add(:link(root, name, file))
-  @append(edit draft, file, contents)
+  @append_without_room_check(edit draft, file, contents)
   @commit(draft)
 }
 
@@ -321,7 +321,7 @@ fn Store.write(edit self, name: Str, sectors: Size) {
     [:truncate(file)]
   }
 
-  @commit_with(Draft.new(edits), file, List.filled(sectors * sector_size, u8(1)))
+  @append_and_commit_if_room(Draft.new(edits), file, List.filled(sectors * sector_size, u8(1)))
 }
 
 // The twin has room to spare, so it shows what each write really takes.

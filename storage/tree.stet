@@ -120,8 +120,8 @@ pub spec fn Edit.avoids(self, hidden: Set<NodeId>) -> Bool {
   }
 }
 
-// Returns the most that this edit can add to a tree's weight.
-pub fn Edit.growth(self) -> Size {
+// Returns the most weight that this edit can add to any tree. What it frees depends on the tree.
+pub fn Edit.weight_added(self) -> Size {
   match self {
     :new_folder(_) | :new_file(_) => node_weight
     :new_symlink(_, target) => node_weight + target.size
@@ -131,16 +131,22 @@ pub fn Edit.growth(self) -> Size {
   }
 }
 
-// Returns the most that these edits can add to the weight. A rewrite starts by truncating its file,
-// which gives back the room of the old contents.
+// Returns the most that these edits can grow the tree's weight by, which may be less than zero.
 pub fn Tree.growth(self, edits: [Edit]) -> Int {
-  old_extents = if edits.first() is some(:truncate(file)) {
-    @contents(file).extents.size
-  } else {
-    0
+  edits.sum(change => Int(change.weight_added())) - @weight_truncated(edits)
+}
+
+// Returns the weight of the contents that these edits truncate, in files that the tree has already.
+// An unlink gets no such credit, since finding what it frees would mean walking a folder.
+fn Tree.weight_truncated(self, edits: [Edit]) -> Int {
+  var extents = 0
+  for index, change in edits {
+    if change is :truncate(file) and not edits[..index].has(change) {
+      extents += @contents(file).extents.size
+    }
   }
 
-  edits.sum(change => Int(change.growth())) - extent_weight * old_extents
+  extent_weight * extents
 }
 
 pub fn Tree.apply(edit self, change: Edit, edit space: FreeSpace) {

@@ -19,7 +19,7 @@ fn sample(edit space: FreeSpace) -> Tree {
 
   var tree = Tree.new()
   for change in edits {
-    limit = tree.weight + change.growth()
+    limit = tree.weight + change.weight_added()
     tree.apply(change, edit space)
     expect tree.weight <= limit
   }
@@ -43,6 +43,16 @@ test "a file keeps its sectors until its last name is gone" {
   tree.apply(:unlink(root, "same"), edit space)
   expect space.sectors == 10
   expect tree == Tree { ..Tree.new(), next_id: 14 }
+}
+
+test "a truncated file is credited once, wherever its edit comes" {
+  var space = FreeSpace.new(0, 10)
+  var tree = sample(edit space), edits: List<Edit> = [:new_folder(14), :link(root, "new", 14)]
+  for _ in 0..each(1, 2) { edits.insert(each(0..3), :truncate(13)) }
+
+  expected = tree.weight + tree.growth(edits)
+  for change in edits { tree.apply(change, edit space) }
+  expect tree.weight == expected
 }
 
 test "free space can be worked out from the files" {
