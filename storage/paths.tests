@@ -25,19 +25,24 @@ test "overlaps are found exactly as by comparing every pair" {
       for c in all {
         paths: List<FolderPath> = [a, b, c]
         if clash(a, b) or clash(a, c) or clash(b, c) {
-          expect SeparatePaths.of(paths) fails :overlap(_)
+          inner = paths.filter(path => paths.count(outer => is_within(path, outer)) > 1)
+          expect PathSet.of_separate(paths) fails :overlap(named)
+            and named == path_of(try inner.min())
           continue
         }
 
-        separate = SeparatePaths.of(paths)
+        separate = PathSet.of_separate(paths)
         for other in all {
-          match separate.overlapping(other) {
-            some(found) => expect paths.has(found) and clash(found, other)
-            none => expect not paths.any(path => clash(path, other))
-          }
+          expect separate.overlaps(other) == paths.any(path => clash(path, other))
         }
       }
     }
+  }
+}
+
+test "two paths overlap exactly if one is within the other" {
+  for a in short_paths() {
+    for b in short_paths() { expect overlap(a, b) == clash(a, b) }
   }
 }
 
@@ -45,10 +50,10 @@ type Pick = Int where 0 <= it < 21
 
 test "held paths agree with a plain list, as they come and go" (calls: List<(Bool, Pick)>) {
   all = short_paths()
-  var held = HeldPaths.new(), model = List<FolderPath>()
+  var held = PathSet.new(), model = List<FolderPath>()
   for (is_new, pick) in calls {
     if is_new or model.is_empty() {
-      held.add(all[pick])
+      expect held.add(all[pick]) == model.any(path => is_within(all[pick], path))
       model.push(all[pick])
     } else {
       held.remove(model.remove(pick % model.size))

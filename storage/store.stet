@@ -9,7 +9,7 @@ import ../old_disks { RecordV1 }
 import ./disk { Disk, Traffic, Unplugged, sector_size, sectors_for }
 import ./intent { Ending, Intent, MoveId, Phase, Progress, Receipt, Terms }
 import ./journal { Journal }
-import ./paths { FolderPath, HeldPaths, SeparatePaths }
+import ./paths { FolderPath, PathSet, overlap }
 import ./refusal { Refusal }
 import ./room { CatalogCapacity, Room, snapshot_limit_for }
 import ./route { Route, path_of }
@@ -64,7 +64,7 @@ pub type Store {
   pub readonly receipts: List<Receipt> = [],  // These are in the order that their jobs ended.
   // These two follow from the records and the receipts, and are never saved.
   room: Room,
-  held: HeldPaths = HeldPaths.new(),
+  held: PathSet = PathSet.new(),
 }
 
 pub fn Store.format(id: Uuid, capacity: Size, catalog_capacity: CatalogCapacity) -> Store {
@@ -100,7 +100,7 @@ pub fn Store.mount(edit self) {
   @intents = snapshot.intents
   @receipts = snapshot.receipts
   @room = Room.new(@journal.snapshot_limit())
-  @held = HeldPaths.new()
+  @held = PathSet.new()
   for _, intent in @intents { track(intent, edit @room, edit @held) }
   for receipt in @receipts { @room.add_receipt(receipt) }
   @space = empty_space(@journal, @data_sectors)
@@ -131,15 +131,23 @@ pub fn Store.check_not_held(self, names: [Text]) {
 
 // A move can hold these paths if they overlap neither each other nor those that are held already.
 pub fn Store.check_can_hold(self, paths: [FolderPath]) {
-  separate = SeparatePaths.of(paths)
-  if not paths.any(path => @held.overlaps(path)) { return }
+  wanted = PathSet.of_separate(paths)
+  first = paths.find_where(path => @held.overlaps(path)) else return
+  if not paths[first + 1..].any(path => @held.overlaps(path)) {
+    fail Refusal.held(path_of(paths[first]))
+  }
 
-  // The refusal names the path that overlaps the first one that's held.
+  // Of several, the refusal names the one that's held by the first move in `pending_moves`. Only
+  // the records have that order.
   for _, intent in @intents {
     intent.each_held(held => {
-      if separate.overlapping(held) is some(path) { fail Refusal.held(path_of(path)) }
+      if not wanted.overlaps(held) { return }
+      named = paths.filter(path => overlap(path, held)).min() else panic("one overlaps it")
+      fail Refusal.held(path_of(named))
     })
   }
+
+  panic("each held path is in a record")
 }
 
 pub fn Store.check_file_not_held(self, file: Route) {
@@ -423,12 +431,12 @@ fn Store.apply(edit self, record: Record) {
 }
 
 // Counts a record's weight, and holds its paths.
-fn track(intent: Intent, edit room: Room, edit held: HeldPaths) {
+fn track(intent: Intent, edit room: Room, edit held: PathSet) {
   room.add_intent(intent)
-  intent.each_held(path => held.add(path))
+  intent.each_held(path => { _ = held.add(path) })
 }
 
-fn untrack(intent: Intent, edit room: Room, edit held: HeldPaths) {
+fn untrack(intent: Intent, edit room: Room, edit held: PathSet) {
   room.remove_intent(intent)
   intent.each_held(path => held.remove(path))
 }

@@ -83,6 +83,15 @@ test "a job with several held folders is refused for the one whose move is liste
   expect office.desk.receipts().is_empty()
 }
 
+test "of several paths inside a held folder, the refusal names the first in sorted order" {
+  var office = Office { desk: Volume.format(capacity), usb: Volume.format(capacity) }
+  for folder in ["/a", "/a/p", "/a/q", "/b"] { office.desk.make_folder(folder) }
+  start_move(edit office.desk, "/a", edit office.usb, "/a")
+
+  expect run(edit office, [("/b", "/x"), ("/a/q", "/y"), ("/a/p", "/z")]) fails :held("/a/p")
+  expect run(edit office, [("/b", "/x"), ("/a/q", "/y")]) fails :held("/a/q")
+}
+
 test "an absolute link in a hidden original leads to the visible files" {
   var start = Office { desk: desk_with(["/a"], 1000), usb: Volume.format(capacity) }
   start.desk.symlink("scan", "/a/near")
