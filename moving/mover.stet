@@ -195,7 +195,7 @@ spec fn work_left(source: Store, target: Store, id: MoveId, manifest: Manifest?)
     :accept => 6 + units
     :copy_batch => 5 + max(units - copied(target, id), 0)
     :hand_over => 4
-    :publish | :refuse => 3
+    :publish | :withdraw_swept => 3
     :delete_original | :discard_copy => 2
     :forget_on_target => if source.phase_of(id) is none { 1 } else { 2 }
     :forget_on_source => 1
@@ -298,21 +298,17 @@ fn take_step(
   claim before publish { (old source).phase_of(terms.id) == :handed_over }
 
   match next_step(source.phase_of(terms.id), target.phase_of(terms.id)) {
-    :accept => accept(edit target, terms, manifest else panic("the folder is offered"))
-    :copy_batch => copy_batch(
-      edit source,
-      edit target,
-      terms,
-      manifest else panic("the folder is offered"),
-      batch,
-    )
-    :hand_over => {
-      old_disks.mend_links(source, edit target, manifest else panic("the folder is offered"))
+    :accept if manifest is some(work) => accept(edit target, terms, work)
+    :copy_batch if manifest is some(work) =>
+      copy_batch(edit source, edit target, terms, work, batch)
+    :hand_over if manifest is some(work) => {
+      old_disks.mend_links(source, edit target, work)
       hand_over(edit source, terms)
     }
+    :accept | :copy_batch | :hand_over => panic("an offered folder has a manifest")
     :publish => publish(edit target, terms)
     :delete_original => delete_hidden(edit source, terms)
-    :refuse => fail Refusal.swept
+    :withdraw_swept => fail Refusal.swept  // `settle` withdraws the offer, as after any refusal.
     :discard_copy => delete_hidden(edit target, terms)
     :forget_on_source => source.forget(terms.id)
     :forget_on_target => target.forget(terms.id)

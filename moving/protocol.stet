@@ -16,7 +16,7 @@ pub type Step =
   | hand_over
   | publish
   | delete_original
-  | refuse
+  | withdraw_swept
   | discard_copy
   | forget_on_source
   | forget_on_target
@@ -30,7 +30,7 @@ pub table next_step(source: Phase?, target: Phase?) -> Step {
   some(:handed_over) | some(:complete)                   => :publish
   some(:handed_over) | some(:published)                  => :delete_original
   none               | some(:published)                  => :forget_on_target
-  some(:offered)     | some(:swept)                      => :refuse
+  some(:offered)     | some(:swept)                      => :withdraw_swept
   some(:withdrawn)   | some(:copying) or some(:complete) => :discard_copy
   some(:withdrawn)   | some(:swept)                      => :forget_on_target
   some(:withdrawn)   | none                              => :forget_on_source
@@ -58,6 +58,6 @@ pub spec fn can_follow(was: Records, now: Records) -> Bool {
       :publish => now == Records { ..was, target: :published }
       :delete_original | :forget_on_source => now == Records { ..was, source: none }
       :discard_copy | :forget_on_target => now == Records { ..was, target: none }
-      :refuse | :done | :mismatch => false
+      :withdraw_swept | :done | :mismatch => false
     }
 }
