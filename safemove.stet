@@ -5,8 +5,11 @@ pub module
 part volume
 
 import uuid
+import ./moving/alone
+import ./moving/copier
 import ./moving/links
 import ./moving/mover
+import ./moving/steps
 import ./storage/disk
 import ./storage/intent { Intent, Pair, Terms }
 import ./storage/refusal
@@ -23,7 +26,7 @@ pub type Refusal = refusal.Refusal
 
 // The most that's copied between two saves of a move's progress, in sectors of 512 bytes. Each name
 // counts as a sector too.
-pub type BatchSectors = mover.BatchSectors
+pub type BatchSectors = copier.BatchSectors
 
 pub const default_batch_sectors = 128
 
@@ -75,9 +78,9 @@ pub fn move_folder(
   outside_links: OutsideLinks = :refuse,
 ) fails Unplugged | Refusal uses Random {
   claim succeeds == (mover.settle returned :moved)
-  claim if succeeds { mover.publish returned _ }
+  claim if succeeds { steps.publish returned _ }
   claim if fails Refusal(_) {
-    mover.hand_over never returned _ and mover.publish never called
+    steps.hand_over never returned _ and steps.publish never called
   }
 
   // The offer holds every file that was found to have a name outside the folder.
@@ -106,9 +109,9 @@ pub fn move_folders(
   outside_links: OutsideLinks = :refuse,
 ) -> MoveId fails Unplugged | Refusal uses Random {
   claim succeeds == (mover.settle returned :moved)
-  claim if succeeds { mover.publish returned _ }
+  claim if succeeds { steps.publish returned _ }
   claim if fails Refusal(_) {
-    mover.hand_over never returned _ and mover.publish never called
+    steps.hand_over never returned _ and steps.publish never called
   }
 
   claim before mover.settle(offering, _, terms, _) {
@@ -132,7 +135,7 @@ pub fn move_folders(
   }
 
   offer = offer_for(source, folders, target, outside_links, is_job: true)
-  mover.check_fits(source.store, target.store, offer)
+  steps.check_fits(source.store, target.store, offer)
 
   id = offer.terms.id
   carry_out(edit source, edit target, offer, batch_sectors)
@@ -206,7 +209,7 @@ pub fn Volume.pending_moves(self) -> List<PendingMove> fails Unplugged {
 // and the folders can be changed again at once. The target's copy is discarded at the next
 // recovery.
 pub fn Volume.cancel_move(edit self, id: MoveId) fails Unplugged | Refusal {
-  claim before mover.withdraw { (old @store).phase_of(id) == :offered }
+  claim before alone.withdraw { (old @store).phase_of(id) == :offered }
   claim if (old @store).phase_of(id) is not some(:offered | :withdrawn) {
     fails and identical(self, old self)
   }
@@ -219,7 +222,7 @@ pub fn Volume.cancel_move(edit self, id: MoveId) fails Unplugged | Refusal {
   @store.check_mounted()
   pending = @store.intents.get(id) else fail Refusal.cannot_cancel
   match pending.phase {
-    :offered => mover.withdraw(edit @store, pending.terms, none)
+    :offered => alone.withdraw(edit @store, pending.terms, none)
     :withdrawn => {}
     :handed_over | :copying | :complete | :published | :swept => fail Refusal.cannot_cancel
   }
@@ -266,7 +269,7 @@ pub fn Volume.sweep(edit self) -> Swept fails Unplugged {
 
     invariant if was.files_records_by_id() { drops_only_incomplete_copies(was, @store.tree) }
 
-    mover.sweep(edit @store, @store.intents[id].terms)
+    alone.sweep(edit @store, @store.intents[id].terms)
   }
 
   Swept { ids, freed_bytes: @free_bytes() - free_before }
@@ -338,7 +341,7 @@ fn offer_for(
 
 fn carry_out(edit source: Volume, edit target: Volume, offer: Intent, batch: BatchSectors) {
   proved require offer.phase == :offered
-  claim if succeeds { mover.publish returned _ }
+  claim if succeeds { steps.publish returned _ }
 
   source.store.record(offer)
   match mover.settle(edit source.store, edit target.store, offer.terms, batch) {

@@ -1,16 +1,19 @@
-// Carries out the protocol's steps on two stores.
+// Settles a move between two stores, by taking the protocol's steps until none is left.
 
 import ../old_disks
-import ../storage/intent { Ending, Intent, MoveId, Phase, Progress, Terms }
-import ../storage/paths { FolderPath }
+import ../storage/intent { Terms }
 import ../storage/refusal { Refusal }
-import ../storage/route { Slot, path_of, slot_at }
-import ../storage/store { Draft, Store }
-import ../storage/tree { Edit, NodeId, hidden_root }
-import ./manifest { Manifest, Run, Task }
-import ./protocol { Records, can_follow, next_step }
-
-pub type BatchSectors = Size where it >= 1
+import ../storage/store { Store }
+import ../storage/tree { NodeId }
+import ./alone { withdraw }
+import ./copier { BatchSectors, copy_batch }
+import ./manifest { Manifest }
+import ./protocol { can_follow, next_step }
+import ./specs {
+  copied, ending_of, has_kept_original, has_published, has_true_receipt, is_still_unfinished,
+  keeps_receipts, records, work_left,
+}
+import ./steps { accept, delete_hidden, hand_over, manifest_for, publish }
 
 pub type Outcome =
   | moved                // The folder is on the target.
@@ -157,79 +160,6 @@ pub fn settle(
   }
 }
 
-// Refuses an offer that hasn't been made yet, if the target has no room for its contents now.
-pub fn check_fits(source: Store, target: Store, offer: Intent) {
-  check_room(target, manifest_of(source, offer, target.tree.next_id))
-}
-
-// Decides that the folder stays where it is. With no refusal, the move is canceled, which the
-// source can do alone.
-pub fn withdraw(edit source: Store, terms: Terms, take refusal: Refusal?) {
-  require source.phase_of(terms.id) == :offered
-
-  // Only a job's offer has set room aside for a reason with a path.
-  source.record(Intent {
-    terms,
-    phase: :withdrawn,
-    refusal: if terms.is_job or refusal == :swept { refusal } else { none },
-  })
-}
-
-// Drops an incomplete copy, which the target can do alone. The move can then only retreat.
-pub fn sweep(edit target: Store, terms: Terms) {
-  require target.phase_of(terms.id) == :copying
-
-  target.record(Intent { terms, phase: :swept }, unlink_hidden(terms)) catch Refusal(_) {
-    panic("a swept record takes less room than the one that it replaces")
-  }
-}
-
-spec fn records(source: Store, target: Store, id: MoveId) -> Records {
-  Records { source: source.phase_of(id), target: target.phase_of(id) }
-}
-
-// An upper bound on the writes that a move still needs, whether it finishes or retreats.
-spec fn work_left(source: Store, target: Store, id: MoveId, manifest: Manifest?) -> Int {
-  units = manifest?.units else 0
-  match next_step(source.phase_of(id), target.phase_of(id)) {
-    :accept => 6 + units
-    :copy_batch => 5 + max(units - copied(target, id), 0)
-    :hand_over => 4
-    :publish | :withdraw_swept => 3
-    :delete_original | :discard_copy => 2
-    :forget_on_target => if source.phase_of(id) is none { 1 } else { 2 }
-    :forget_on_source => 1
-    :done | :mismatch => 0
-  }
-}
-
-spec fn has_published(was: Records) -> Bool { was.target == :published or publish returned _ }
-
-spec fn has_kept_original(was: Records) -> Bool {
-  was.source is some(:offered | :withdrawn)
-    and was.target != :published
-    and hand_over never returned _
-    and publish never called
-}
-
-spec fn ending_of(outcome: Outcome) -> Ending {
-  :retreated(refusal) = outcome else return :moved
-  :retreated(if refusal is some(reason) { :refused(reason) } else { :canceled })
-}
-
-spec fn keeps_receipts(was: Store, now: Store) -> Bool { now.receipts.starts_with(was.receipts) }
-
-spec fn is_still_unfinished(was: Store, now: Store, terms: Terms) -> Bool {
-  now.has_unfinished(terms) and now.receipts == was.receipts
-}
-
-// It says `moved` only if the target has shown its copy, and else the source never handed over.
-spec fn has_true_receipt(was: Store, now: Store, terms: Terms, start: Records) -> Bool {
-  now.receipts.last() is some(receipt)
-    and now.has_ended(was, terms, receipt.ending)
-    and if receipt.ending == :moved { has_published(start) } else { has_kept_original(start) }
-}
-
 fn take_step(
   edit source: Store,
   edit target: Store,
@@ -314,189 +244,4 @@ fn take_step(
     :forget_on_target => target.forget(terms.id)
     :done | :mismatch => {}
   }
-}
-
-// Returns none if the move is past copying.
-fn manifest_for(source: Store, target: Store, terms: Terms) -> Manifest? {
-  offer = try source.intents.get(terms.id)
-  if offer.phase != :offered or target.phase_of(terms.id) == :swept { return none }
-  first_node = target.intents.get(terms.id)?.progress.first_node else target.tree.next_id
-  manifest_of(source, offer, first_node)
-}
-
-fn manifest_of(source: Store, offer: Intent, first_node: NodeId) -> Manifest {
-  folders = offer.terms.folders.map(folder => {
-    held_slot(source, folder.from).route() else panic("an offered folder can't be removed")
-  })
-
-  inward = old_disks.links_to_rewrite(source.tree, folders, offer.inward_links)
-  Manifest.of(source.tree, folders, offer.terms, inward, first_node)
-}
-
-// Records the move on the target, and starts the hidden copy. Anything may have happened there
-// since the offer was made.
-fn accept(edit target: Store, terms: Terms, manifest: Manifest) {
-  for folder in terms.folders {
-    if slot_at(target.tree, folder.to).node is not none { fail Refusal.exists(path_of(folder.to)) }
-  }
-
-  target.check_can_hold(terms.folders.map(folder => folder.to))
-  check_room(target, manifest)
-
-  copies = List.filled_by(terms.folders.size, index => NodeId(manifest.first_node + index))
-  create = copies.map(id => Edit.new_folder(id))
-  var draft = Draft.new(create + terms.hide(copies, manifest.end_node))
-  draft.add(:reserve_ids_below(manifest.end_node))
-
-  progress = Progress { first_node: manifest.first_node, copied: 0 }
-  target.record(Intent { terms, phase: :copying, progress }, draft)
-}
-
-fn check_room(target: Store, manifest: Manifest) {
-  if manifest.sectors() > target.free_sectors() { fail Refusal.disk_full }
-}
-
-// Copies the next batch, and saves the new position in the same write.
-fn copy_batch(
-  edit source: Store,
-  edit target: Store,
-  terms: Terms,
-  manifest: Manifest,
-  batch: BatchSectors,
-) {
-  spec start = copied(old target, terms.id)
-
-  // The position only moves past units whose tasks are saved with it, and `complete` is only saved
-  // at the end of the manifest.
-  claim Store.record never called
-  claim before Store.advance(_, _, _, saved, draft) {
-    any Manifest.tasks(_, from, to) returned tasks {
-      from == start and to == saved.copied and does_all(draft.edits, tasks)
-    }
-  }
-
-  claim before Store.advance(_, _, saved_phase, saved, _) {
-    saved.copied == min(start + batch, manifest.units)
-      and (saved_phase == :complete) == (saved.copied == manifest.units)
-  }
-
-  claim if succeeds {
-    copied(target, terms.id) == min(start + batch, manifest.units)
-  }
-
-  // This is the most that an interruption can waste, in names and sectors, and in bytes read.
-  claim draft_of.calls.size <= 1
-  claim before draft_of(_, _, tasks) {
-    start > manifest.units or tasks.sum(task => task.units()) <= batch
-  }
-
-  claim if start <= manifest.units {
-    source.traffic().bytes_read - (old source).traffic().bytes_read <= 512 * batch
-  }
-
-  var progress = copy progress_of(target, terms)
-  end = min(progress.copied + batch, manifest.units)
-  draft = draft_of(edit source, edit target, manifest.tasks(progress.copied, end))
-  progress.copied = end
-  phase: Phase = if end == manifest.units { :complete } else { :copying }
-  target.advance(terms.id, phase, progress, draft)
-}
-
-// Copies the tasks' contents to the target's free sectors, and returns the edits that will use
-// them.
-fn draft_of(edit source: Store, edit target: Store, take tasks: List<Task>) -> Draft {
-  claim if succeeds { does_all(result.edits, old tasks) }
-  claim source.traffic().bytes_read - (old source).traffic().bytes_read
-    <= 512 * (old tasks).sum(task => task.units())
-
-  // Each file gets the bytes that were just read from its own run of sectors.
-  claim before Store.append_without_room_check(_, _, file, contents) {
-    last Store.read_run(_, sector, size) returned bytes
-      and bytes == contents
-      and (old tasks).has(:contents(Run { file, sector, size }))
-  }
-
-  var draft = Draft.new()
-  for index, task in take tasks {
-    invariant source.traffic().bytes_read - (old source).traffic().bytes_read
-      <= 512 * (old tasks)[..index].sum(done => done.units())
-
-    match take task {
-      :new_node(create, link) => {
-        draft.add(create)
-        draft.add(link)
-      }
-      :hard_link(link) => draft.add(link)
-      :contents(run) => {
-        contents = source.read_run(run.sector, run.size)
-        target.append_without_room_check(edit draft, run.file, contents)
-      }
-    }
-  }
-
-  draft
-}
-
-spec fn copied(target: Store, id: MoveId) -> Int { target.intents.get(id)?.progress.copied else 0 }
-
-// Whether the edits are those that the tasks call for, in order, and no others.
-spec fn does_all(edits: [Edit], tasks: [Task]) -> Bool {
-  task = tasks.last() else return edits.is_empty()
-  count = if task is :new_node(_, _) { 2 } else { 1 }
-  if edits.size < count { return false }
-  final = edits[edits.size - 1]
-  does_all(edits[..edits.size - count], tasks[..tasks.size - 1]) and match task {
-    :new_node(create, link) => edits[edits.size - 2] == create and final == link
-    :hard_link(link) => final == link
-    :contents(run) => final is :append(file, more) and file == run.file and more.size == run.size
-  }
-}
-
-// The decisive write. It hides the originals, and records that the folders are the target's.
-fn hand_over(edit source: Store, terms: Terms) {
-  // Rule 7. One write takes every folder out of its place.
-  claim Store.record.calls.size <= 1
-  claim before Store.record(_, _, draft) {
-    every folder in terms.folders { draft.edits.has(held_slot(old source, folder.from).unlink()) }
-  }
-
-  slots = terms.folders.map(folder => held_slot(source, folder.from))
-  originals = slots.map(slot => slot.node else panic("an offered folder can't be removed"))
-  hide = Draft.new(terms.hide(originals, source.tree.next_id) + slots.map(slot => slot.unlink()))
-  offer = source.intents.get(terms.id) else panic("the folder is offered")
-
-  // A split file stays held, or a write to its outside name would change the hidden original.
-  source.record(Intent { terms, phase: :handed_over, linked_outside: offer.linked_outside }, hide)
-}
-
-fn publish(edit target: Store, terms: Terms) {
-  // Rule 7. One write puts each copy in its own place.
-  claim Store.record.calls.size <= 1
-  claim before Store.record(_, _, draft) {
-    every index in 0..terms.folders.size {
-      draft.edits.get(index) == held_slot(old target, terms.folders[index].to)
-        .link_to(progress_of(old target, terms).first_node + index)
-    }
-  }
-
-  first_node = progress_of(target, terms).first_node
-  var show = Draft.new()
-  for index, folder in terms.folders {
-    show.add(held_slot(target, folder.to).link_to(first_node + index))
-  }
-
-  show.add(:unlink(hidden_root, terms.hidden_name()))
-  target.record(Intent { terms, phase: :published }, show)
-}
-
-fn delete_hidden(edit store: Store, terms: Terms) { store.forget(terms.id, unlink_hidden(terms)) }
-
-fn unlink_hidden(terms: Terms) -> Draft { Draft.new([:unlink(hidden_root, terms.hidden_name())]) }
-
-fn progress_of(target: Store, terms: Terms) -> Progress {
-  target.intents.get(terms.id)?.progress else panic("the target has accepted the move")
-}
-
-fn held_slot(store: Store, names: FolderPath) -> Slot {
-  slot_at(store.tree, names) catch _ { panic("the folders above a held path can't be removed") }
 }

@@ -1,4 +1,5 @@
 import codec
+import ../moving/alone
 import ../moving/links
 import ../moving/mover
 import ./intent { InwardLinks, Pair, Progress, Terms, Way }
@@ -237,7 +238,7 @@ test "a move that release 3 began can be finished" {
 test "a copy that release 3 began can be swept" {
   var source = mounted(old_source), target = mounted(old_target)
   terms = source.intents.values()[0].terms
-  mover.sweep(edit target, terms)
+  alone.sweep(edit target, terms)
   target.mount()
   expect target.free_sectors() == 2
   expect mover.settle(edit source, edit target, terms, 2) == :retreated(:swept)
