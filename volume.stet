@@ -36,6 +36,23 @@ pub data FileInfo { id: Size, size: Size, links: Size }
 
 pub data Entry { name: Text, kind: Kind }
 
+// A move that a volume still has a record of. A job has one for each of its folders, in its order.
+pub data PendingMove {
+  id: MoveId,
+  from: Text,
+  to: Text,
+  phase: Phase,
+  // Where `list` and `read_file` can find what this volume keeps hidden, in case the other volume
+  // never comes back. While the phase is `copying`, files may be missing or cut short.
+  hidden_path: Text?,
+}
+
+// What became of a job. Its folders are in the order that they were given.
+pub data Receipt { id: MoveId, folders: List<FolderMove>, ending: Ending }
+
+// What a sweep dropped. A job's id is there once.
+pub data Swept { ids: List<MoveId>, freed_bytes: Size }
+
 // Makes an empty, mounted volume in memory, with an identity of its own.
 //
 // `capacity` is the bytes of contents that it can hold, in sectors of 512. `catalog_capacity` is
@@ -146,6 +163,134 @@ pub fn Volume.symlink(edit self, target: Str, path: Str) fails Unplugged | Refus
 // Removes a file's name, a symbolic link, or a folder with all that it holds.
 pub fn Volume.remove_all(edit self, path: Str) fails Unplugged | Refusal {
   @store.commit(Draft.new([@slot_to_vacate(path).unlink()]))
+}
+
+// Returns the moves that are waiting for this volume to meet another.
+pub fn Volume.pending_moves(self) -> List<PendingMove> fails Unplugged {
+  @store.check_mounted()
+
+  var moves = List<PendingMove>()
+  for id, pending in @store.intents {
+    for index, folder in pending.terms.folders {
+      moves.push(PendingMove {
+        id,
+        from: path_of(folder.from),
+        to: path_of(folder.to),
+        phase: pending.phase,
+        hidden_path: match pending.phase {
+          :handed_over | :copying | :complete => "{hidden_prefix}{pending.terms.hidden_path(index)}"
+          :offered | :withdrawn | :published | :swept => none
+        },
+      })
+    }
+  }
+
+  moves
+}
+
+// Calls off a move, or all of a job, that hasn't been handed over. The source can do this alone,
+// and the folders can be changed again at once. The target's copy is discarded at the next
+// recovery.
+pub fn Volume.cancel_move(edit self, id: MoveId) fails Unplugged | Refusal {
+  claim before alone.withdraw { (old @store).phase_of(id) == :offered }
+  claim if (old @store).phase_of(id) is not some(:offered | :withdrawn) {
+    fails and identical(self, old self)
+  }
+
+  // A record is always kept under its own id. That comes from the disk, so it's only tested.
+  claim if (old @store.intents).get(id)?.terms.id == id {
+    @store.changed_only(old @store, id) and (fails or @store.phase_of(id) == :withdrawn)
+  }
+
+  @store.check_mounted()
+  pending = @store.intents.get(id) else fail Refusal.cannot_cancel
+  match pending.phase {
+    :offered => alone.withdraw(edit @store, pending.terms, none)
+    :withdrawn => {}
+    :handed_over | :copying | :complete | :published | :swept => fail Refusal.cannot_cancel
+  }
+}
+
+// Drops the incomplete copies that interrupted moves and jobs have left on this volume, and frees
+// their destinations. Each stays in `pending_moves` as `swept`, and retreats at the next recovery.
+// If this is unplugged, each is swept whole or not at all.
+//
+// A hidden folder that's whole is kept, since only the other volume knows whether it's needed.
+pub fn Volume.sweep(edit self) -> Swept fails Unplugged {
+  spec was = old @store
+
+  // Rule 10.
+  claim if succeeds {
+    result.freed_bytes == 512 * (@store.free_sectors() - was.free_sectors())
+  }
+
+  claim if every id: MoveId { was.phase_of(id) != :copying } { identical(self, old self) }
+
+  // Rule 3. Even if it's unplugged, the only records that change are those of incomplete copies.
+  claim if was.files_records_by_id() { @store.has_only_swept(was) }
+
+  // Rules 3 and 9. Nothing changes but what's under those copies' hidden names.
+  claim if was.files_records_by_id() { drops_only_incomplete_copies(was, @store.tree) }
+
+  // It returns each incomplete copy's id once, and has swept them all.
+  claim if succeeds {
+    every id: MoveId {
+      result.ids.count(swept => swept == id) == (if was.phase_of(id) == :copying { 1 } else { 0 })
+    }
+  }
+
+  claim if succeeds and was.files_records_by_id() {
+    every id in result.ids { @store.phase_of(id) == :swept }
+  }
+
+  free_before = @free_bytes()
+  ids = @store.intents.keys().filter(id => @store.phase_of(id) == :copying)
+  for index, id in ids {
+    invariant if was.files_records_by_id() {
+      @store.has_only_swept(was) and every done in ids[..index] { @store.phase_of(done) == :swept }
+    }
+
+    invariant if was.files_records_by_id() { drops_only_incomplete_copies(was, @store.tree) }
+
+    alone.sweep(edit @store, @store.intents[id].terms)
+  }
+
+  Swept { ids, freed_bytes: @free_bytes() - free_before }
+}
+
+// Returns the receipts of the jobs that left this volume or retreated to it, in the order that they
+// ended.
+pub fn Volume.receipts(self) -> List<Receipt> fails Unplugged {
+  @store.check_mounted()
+  @store.receipts.map(receipt => Receipt {
+    id: receipt.id,
+    folders: receipt.folders.map(pair => FolderMove {
+      from: path_of(pair.from),
+      to: path_of(pair.to),
+    }),
+    ending: receipt.ending,
+  })
+}
+
+// Removes a job's receipt, and gives back its room.
+pub fn Volume.clear_receipt(edit self, id: MoveId) fails Unplugged | Refusal {
+  claim if succeeds { @store.has_cleared(id, old @store) }
+  claim if not (old @store.receipts).any(receipt => receipt.id == id) {
+    fails and identical(self, old self)
+  }
+
+  @store.check_mounted()
+  @store.clear_receipt(id)
+}
+
+spec fn drops_only_incomplete_copies(was: Store, now: Tree) -> Bool {
+  every branches: Branches {
+    if was.tree.encloses(branches) and every _, pending in was.intents {
+      pending.phase != :copying or branches.names.has(pending.terms.hidden_name())
+    } {
+      now.has_kept_all_but(was.tree, branches)
+    }
+  }
 }
 
 fn Volume.kind_of(self, id: Size) -> Kind {
