@@ -1,7 +1,7 @@
-// What README.md warns of. The owner has settled that each stays as it is.
+// What README.md warns of. Each of these is meant to stay as it is.
 
 import safemove { Unplugged, Volume, move_folder }
-import ./closing { Job, run }
+import ./helpers { Job, run }
 import ./office { Office, capacity, look_at }
 
 test "recovering with an out-of-date source reports moved, and leaves the real one mismatched" {

@@ -1,16 +1,8 @@
 // Corners of the rules in NOTES.md that are easy to change by accident.
 
 import safemove { Kind, Outcome, Unplugged, Volume, move_folder, recover }
-import ./closing { add_scans, endings, names_in, run }
+import ./helpers { add_scans, desk_with, endings, large_capacity, names_in, run }
 import ./office { Office, scan }
-
-const capacity = 1_024_000
-
-fn desk_with(folders: [Text], scan_size: Size) -> Volume {
-  var desk = Volume.format(capacity)
-  add_scans(edit desk, folders, scan_size)
-  desk
-}
 
 fn kind_at(volume: Volume, folder: Str, name: Str) -> Kind? {
   volume.list(folder).first_where(entry => entry.name == name)?.kind
@@ -24,7 +16,11 @@ fn start_move(edit source: Volume, from: Str, edit target: Volume, to: Str, oper
 }
 
 test "a resumed job rewrites the links between its folders, and not one from outside" {
-  var office = Office { desk: desk_with(["/a", "/b", "/c"], 1000), usb: Volume.format(capacity) }
+  var office = Office {
+    desk: desk_with(["/a", "/b", "/c"], 1000),
+    usb: Volume.format(large_capacity),
+  }
+
   for (target, path) in [("/c/scan", "/a/see"), ("../b/scan", "/c/see"), ("/c/scan", "/latest")] {
     office.desk.symlink(target, path)
   }
@@ -41,7 +37,7 @@ test "a resumed job rewrites the links between its folders, and not one from out
 }
 
 test "a job retreats if another desk's move has come to hold one of its places" {
-  var office = Office { desk: desk_with(["/a", "/b"], 1000), usb: Volume.format(capacity) }
+  var office = Office { desk: desk_with(["/a", "/b"], 1000), usb: Volume.format(large_capacity) }
   expect office.interrupt(:usb, 0, 0, (edit both) => {
     _ = run(edit both, [("/a", "/x"), ("/b", "/y")])
   })
@@ -57,7 +53,7 @@ test "a job retreats if another desk's move has come to hold one of its places" 
 }
 
 test "the moves of the volume that's named first go first, and don't wait for room" {
-  var desk = Volume.format(2 * capacity), usb = Volume.format(capacity)
+  var desk = Volume.format(2 * large_capacity), usb = Volume.format(large_capacity)
   add_scans(edit desk, ["/in"], 600_000)
   start_move(edit desk, "/in", edit usb, "/in")
   add_scans(edit usb, ["/out"], 600_000)
@@ -73,7 +69,7 @@ test "the moves of the volume that's named first go first, and don't wait for ro
 }
 
 test "a job with several held folders is refused for the one whose move is listed first" {
-  var office = Office { desk: Volume.format(capacity), usb: Volume.format(capacity) }
+  var office = Office { desk: Volume.format(large_capacity), usb: Volume.format(large_capacity) }
   for folder in ["/a", "/b"] { office.desk.make_folder(folder) }
   for folder in ["/b", "/a"] {
     start_move(edit office.desk, folder, edit office.usb, folder)
@@ -84,7 +80,7 @@ test "a job with several held folders is refused for the one whose move is liste
 }
 
 test "of several paths inside a held folder, the refusal names the first in sorted order" {
-  var office = Office { desk: Volume.format(capacity), usb: Volume.format(capacity) }
+  var office = Office { desk: Volume.format(large_capacity), usb: Volume.format(large_capacity) }
   for folder in ["/a", "/a/p", "/a/q", "/b"] { office.desk.make_folder(folder) }
   start_move(edit office.desk, "/a", edit office.usb, "/a")
 
@@ -93,7 +89,7 @@ test "of several paths inside a held folder, the refusal names the first in sort
 }
 
 test "an absolute link in a hidden original leads to the visible files" {
-  var start = Office { desk: desk_with(["/a"], 1000), usb: Volume.format(capacity) }
+  var start = Office { desk: desk_with(["/a"], 1000), usb: Volume.format(large_capacity) }
   start.desk.symlink("scan", "/a/near")
   start.desk.symlink("/a/scan", "/a/whole")
   moments = start.interruptions_of(:usb, 0, (edit both) => {
@@ -111,7 +107,7 @@ test "an absolute link in a hidden original leads to the visible files" {
 }
 
 test "a full catalog refuses a rewrite that lands in more gaps, though a longer run is free" {
-  var volume = Volume.format(capacity), links = 0
+  var volume = Volume.format(large_capacity), links = 0
   for path in ["/p", "/q", "/r"] { volume.write_file(path, "1") }
   volume.write_file("/big", scan(0, 1024))
   for path in ["/p", "/r"] { volume.remove_all(path) }
@@ -128,7 +124,7 @@ test "a full catalog refuses a rewrite that lands in more gaps, though a longer 
 }
 
 test "a slash after a file's name is ignored when it's made or removed, but not when it's read" {
-  var volume = Volume.format(capacity)
+  var volume = Volume.format(large_capacity)
   volume.write_file("/note/", "hello")
   expect volume.read_file("/note") == "hello".bytes
   expect volume.read_file("/note/") fails :not_a_folder("/note")

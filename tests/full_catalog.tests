@@ -1,12 +1,12 @@
 // Writing to a volume that has no room for more names.
 
 import safemove { Volume }
-import ./closing { fill_with_files }
+import ./helpers { fill_with_files, large_capacity }
 import ./office { scan }
 
 // It has the one-byte files /f0, /f1 and so on, and no room even for a hard link.
 fn full_volume() -> Volume {
-  var volume = Volume.format(1_024_000)
+  var volume = Volume.format(large_capacity)
   _ = fill_with_files(edit volume, "/f")
   for index in 0..10 {
     volume.hard_link("/f1", "/h{index}") catch :catalog_full { return volume }

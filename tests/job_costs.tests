@@ -1,7 +1,7 @@
 // The room that jobs and receipts take, and what a long list costs.
 
 import safemove { Outcome, Refusal, Unplugged, Volume, move_folder, recover }
-import ./closing { Job, endings, fill_catalog, run }
+import ./helpers { Job, endings, fill_catalog, run }
 import ./office { Office, Pulled, scan }
 
 fn small_office() -> Office {
@@ -175,6 +175,5 @@ test "a job of 2,000 folders writes about what one folder holding them does" {
   as_one =
     bytes_written_by((edit both) => move_folder(edit both.desk, "/all", edit both.usb, "/all"))
 
-  // The ticket allows twice as much.
   expect as_job <= as_one + as_one / 100
 }

@@ -1,7 +1,7 @@
 // Rules 7 and 8: a job that's unplugged at any moment.
 
 import safemove { Outcome, Phase, Receipt, Volume, recover }
-import ./closing { all_bytes, endings, friday, friday_office, moves_of, run }
+import ./helpers { all_bytes, endings, friday, friday_office, moves_of, run }
 import ./office { Office, Pulled, look_at, scan }
 
 fn run_friday(edit office: Office) { _ = run(edit office, friday) }

@@ -1,7 +1,7 @@
 // Starting a job, and what becomes of its links.
 
 import safemove { Volume, move_folder }
-import ./closing { Job, add_scans, all_bytes, empty_office, friday, friday_office, names_in, run }
+import ./helpers { Job, add_scans, all_bytes, empty_office, friday, friday_office, names_in, run }
 import ./office { Office, all_targets, scan }
 
 test "a job's folders all arrive, and leave nothing behind" {

@@ -1,7 +1,7 @@
 // Moves that an earlier release began. old_disks.stet says what each release saved.
 
 import safemove { from_image }
-import ./closing { fill_catalog }
+import ./helpers { fill_catalog }
 import ./office { Office, Pulled, look_at }
 
 // Release 2 wrote these. The desk has /a/scan, and the links /a/see to "/a/scan" and

@@ -1,7 +1,7 @@
 // Rule 8: what a job's source says became of it.
 
 import safemove { Outcome, Receipt, Unplugged, move_folder, recover }
-import ./closing {
+import ./helpers {
   a_and_b, all_bytes, empty_office, endings, friday, friday_office, interrupted_office, moves_of,
   names_in, run,
 }

@@ -2,17 +2,15 @@
 
 import random { Rng }
 import safemove { Outcome, Unplugged, Volume, move_folder, recover }
-import ./closing { Job, add_scans, endings, fill_catalog, fill_with_files, run }
+import ./helpers { Job, add_scans, endings, fill_catalog, fill_with_files, large_capacity, run }
 import ./office { Office, Pulled, scan }
-
-const capacity = 1_024_000
 
 fn clients_job(count: Size) -> Job {
   List.filled_by(count, index => ("/clients/client {index}", "/archive/client {index}"))
 }
 
 fn clients_office(count: Size) -> Office {
-  var office = Office { desk: Volume.format(capacity), usb: Volume.format(capacity) }
+  var office = Office { desk: Volume.format(large_capacity), usb: Volume.format(large_capacity) }
   office.desk.make_folder("/clients")
   add_scans(edit office.desk, clients_job(count).map(((from, _)) => from), 1000)
   office.usb.make_folder("/archive")
@@ -30,7 +28,7 @@ fn cancel_offer(edit desk: Volume) {
 }
 
 test "a canceled job leaves room for a move onto its source, and for changes" {
-  var office = clients_office(340), third = Volume.format(capacity)
+  var office = clients_office(340), third = Volume.format(large_capacity)
   add_scans(edit third, ["/in"], 300_000)
   office.desk.unplug_after(12)
   expect move_folder(edit third, "/in", edit office.desk, "/in") fails Unplugged {}
@@ -63,7 +61,11 @@ test "as many files fit beside an unfinished job as without it, and the job stil
 }
 
 test "a job that overflows the second catalog moves, however its source is filled" {
-  var office = Office { desk: Volume.format(capacity), usb: Volume.format(capacity, 1_000_000) }
+  var office = Office {
+    desk: Volume.format(large_capacity),
+    usb: Volume.format(large_capacity, 1_000_000),
+  }
+
   job: Job = List.filled_by(100, index => ("/{index}", "/{index.zero_pad(795)}"))
   for (from, _) in job { office.desk.make_folder(from) }
 

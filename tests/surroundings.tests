@@ -3,7 +3,7 @@
 import random { Rng }
 import safemove { Refusal, Unplugged, Volume, move_folder, recover }
 import ../storage/store { OldOffer }
-import ./closing { run }
+import ./helpers { run }
 import ./office { Office, Seen, look_at }
 
 // /box is the folder that moves.

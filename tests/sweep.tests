@@ -4,16 +4,10 @@ import safemove {
   Ending, MoveId, Outcome, PendingMove, Phase, Receipt, Refusal, Swept, Unplugged, Volume,
   move_folder, move_folders, recover,
 }
-import ./closing { a_and_b, add_scans, endings, fill_catalog, moves_of, names_in, run }
-import ./office { Office, Pulled, look_at, scan }
-
-const all_bytes = 1_024_000
-
-fn desk_with(folders: [Text], scan_size: Size) -> Volume {
-  var desk = Volume.format(all_bytes)
-  add_scans(edit desk, folders, scan_size)
-  desk
+import ./helpers {
+  a_and_b, desk_with, endings, fill_catalog, large_capacity, moves_of, names_in, run,
 }
+import ./office { Office, Pulled, look_at, scan }
 
 // Returns the office at the first moment when pulling the disk leaves this many more bytes on it.
 fn pulled_with(
@@ -32,7 +26,7 @@ fn move_a(edit office: Office) { move_folder(edit office.desk, "/a", edit office
 
 // The disk was pulled with 392,704 bytes of /a's scan of 800,000.
 fn half_moved() -> Office {
-  start = Office { desk: desk_with(["/a"], 800_000), usb: Volume.format(all_bytes) }
+  start = Office { desk: desk_with(["/a"], 800_000), usb: Volume.format(large_capacity) }
   pulled_with(start, 392_704, move_a)
 }
 
@@ -49,9 +43,9 @@ test "sweeping a disk makes room for another desk's move" {
   expect move_folder(edit second, "/b", edit office.usb, "/b") fails :disk_full
 
   expect office.usb.sweep() == Swept { ids: [first_id(office.desk)], freed_bytes: 392_704 }
-  expect office.usb.free_bytes() == all_bytes
+  expect office.usb.free_bytes() == large_capacity
   office.usb.mount()
-  expect office.usb.free_bytes() == all_bytes
+  expect office.usb.free_bytes() == large_capacity
 
   move_folder(edit second, "/b", edit office.usb, "/b")
   expect office.usb.read_file("/b/scan") == scan(0, 700_000)
@@ -126,13 +120,13 @@ test "a sweep that's unplugged is whole or not at all" {
   for edit office in moments {
     free = office.usb.free_bytes()
     seen.add(free)
-    expect office.recover() == if free == all_bytes { [:retreated(:swept)] } else { [:moved] }
+    expect office.recover() == if free == large_capacity { [:retreated(:swept)] } else { [:moved] }
 
-    edit holder = if free == all_bytes { office.desk } else { office.usb }
+    edit holder = if free == large_capacity { office.desk } else { office.usb }
     expect holder.read_file("/a/scan") == scan(0, 800_000)
   }
 
-  expect seen.keys().sorted() == [631_296, all_bytes]
+  expect seen.keys().sorted() == [631_296, large_capacity]
 }
 
 test "a swept move retreats for that reason, however often its recovery is unplugged" {
@@ -152,7 +146,7 @@ test "a swept move retreats for that reason, however often its recovery is unplu
     is_pending = office.phases() != (none, none)
     expect office.recover() == if is_pending { [:retreated(:swept)] } else { [] }
     expect office.desk.read_file("/a/scan") == original and office.phases() == (none, none)
-    expect office.usb.list("/").is_empty() and office.usb.free_bytes() == all_bytes
+    expect office.usb.list("/").is_empty() and office.usb.free_bytes() == large_capacity
   }
 }
 
@@ -171,7 +165,7 @@ test "a swept move retreats in time to let go of a folder that an earlier move n
 
 // The disk was pulled with all of /a's scan and part of /b's.
 fn half_done_job() -> Office {
-  start = Office { desk: desk_with(["/a", "/b"], 300_000), usb: Volume.format(all_bytes) }
+  start = Office { desk: desk_with(["/a", "/b"], 300_000), usb: Volume.format(large_capacity) }
   pulled_with(start, 392_192, (edit both) => { _ = run(edit both, a_and_b) })
 }
 
@@ -226,7 +220,7 @@ test "a job that was refused before it was swept keeps its first reason" {
 // Two desks have each left 65,024 bytes on a disk that has /old/scan and a receipt of its own.
 fn shared_disk() -> (Volume, Set<MoveId>) {
   var usb = desk_with(["/old", "/out"], 100_000), ids = Set<MoveId>()
-  var elsewhere = Volume.format(all_bytes)
+  var elsewhere = Volume.format(large_capacity)
   _ = move_folders(edit usb, moves_of([("/out", "/out")]), edit elsewhere)
   for path in ["/a", "/b"] {
     office = pulled_with(Office { desk: desk_with([path], 300_000), usb }, 65_024, (edit both) => {
@@ -279,7 +273,7 @@ test "a volume that's full of names, or of contents too, can be swept" {
   expect office.recover() == [:retreated(:swept)]
 }
 
-test "a volume can be swept while its own offer has taken the catalog past full" {
+test "a volume that's full of names can be swept while it offers them all as a job" {
   var office = half_moved(), away = Volume.format(0, 1_000_000)
   paths = fill_catalog(edit office.usb, "/")
   away.unplug_after(0)

@@ -1,10 +1,14 @@
-// What the tests of jobs share: the offices of the ticket's cases.
+// Helpers that the tests share, for filling volumes and running jobs. office.tests has those for
+// interrupting the work and looking at what's left.
 
 import safemove { Ending, FolderMove, MoveId, OutsideLinks, Volume, move_folders }
 import ./office { Office, scan }
 
-// A capacity of 1,000,000 bytes is rounded up to whole sectors.
+// What each volume of `empty_office` holds, since its 1,000,000 bytes are rounded up to sectors.
 pub const all_bytes = 1_000_448
+
+// This is a whole number of sectors, so a volume holds exactly that.
+pub const large_capacity = 1_024_000
 
 pub type Job = List<(Text, Text)>
 
@@ -31,6 +35,12 @@ pub fn add_scans(edit volume: Volume, folders: [Text], size: Size) {
     volume.make_folder(folder)
     volume.write_file("{folder}/scan", scan(index, size))
   }
+}
+
+pub fn desk_with(folders: [Text], scan_size: Size) -> Volume {
+  var desk = Volume.format(large_capacity)
+  add_scans(edit desk, folders, scan_size)
+  desk
 }
 
 // This is ready for the job `friday`.
