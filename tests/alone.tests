@@ -38,7 +38,7 @@ fn make_call(edit volume: Volume, call: Call, path: Str) {
 
 test "no call changes a hidden folder, however its path is spelled" {
   (desk_phase, usb_phase) = each(phases_with_hidden_data)
-  office = Office.new().stopped_at(desk_phase, usb_phase)
+  office = Office.new().last_stop_at(desk_phase, usb_phase)
   var start = each(office.desk, office.usb)
   id = start.pending_moves()[0].id
   start.symlink("hidden:{id}", "/way in")
@@ -80,7 +80,7 @@ test "a lone volume that's cleared and overwritten keeps all that its move needs
   var start = Office.new()
   original = look_at(edit start.desk, "/scans/jan")
   (desk_phase, usb_phase) = each(phases_with_hidden_data)
-  var office = start.stopped_at(desk_phase, usb_phase)
+  var office = start.last_stop_at(desk_phase, usb_phase)
   before = (kept_by(edit office.desk), kept_by(edit office.usb))
 
   clear_and_overwrite(edit office.desk)
@@ -95,7 +95,7 @@ test "a lone volume that's cleared and overwritten keeps all that its move needs
 
 test "a volume reports where each phase keeps its hidden folder" {
   (desk_phase, usb_phase) = each(phases_with_hidden_data)
-  office = Office.new().stopped_at(desk_phase, usb_phase)
+  office = Office.new().last_stop_at(desk_phase, usb_phase)
   var volume = each(office.desk, office.usb)
   move = volume.pending_moves()[0]
   expect move.from == "/scans/jan" and move.to == "/archive/2027"
@@ -111,7 +111,7 @@ fn found_at(edit volume: Volume, path: Str) -> List<u8>? {
 }
 
 test "a hidden path reads as it would on a volume that had nothing but the hidden folders" {
-  var office = Office.new().stopped_at(:handed_over, :complete), twin = Volume.format(capacity)
+  var office = Office.new().last_stop_at(:handed_over, :complete), twin = Volume.format(capacity)
   var whole = Office.new()
   id = office.desk.pending_moves()[0].id
   move_folder(edit whole.desk, "/scans/jan", edit twin, "/{id}")

@@ -4,7 +4,7 @@ import safemove { Phase, Volume, move_folder, recover }
 import ./office { Office, capacity, look_at, scan }
 
 test "a folder can be read but not changed while it's being copied" {
-  var desk = Office.new().stopped_at(:offered, :copying).desk, spare = Volume.format(capacity)
+  var desk = Office.new().last_stop_at(:offered, :copying).desk, spare = Volume.format(capacity)
   desk.symlink("/scans/jan", "/alias")
   expect desk.read_file("/alias/lease") == scan(1, 5000)
   expect desk.write_file("/alias/lease", "") fails :held("/scans/jan/lease")
@@ -23,7 +23,7 @@ test "a folder can be read but not changed while it's being copied" {
 }
 
 test "the target keeps the folder's place" {
-  var usb = Office.new().stopped_at(:offered, each(Phase.copying, :complete)).usb
+  var usb = Office.new().last_stop_at(:offered, each(Phase.copying, :complete)).usb
   var spare = Volume.format(capacity)
   expect usb.list("/archive").is_empty()
   expect usb.make_folder("/archive/2027") fails :held("/archive/2027")
@@ -34,7 +34,7 @@ test "the target keeps the folder's place" {
 }
 
 test "a move retreats if its place was taken before the target heard of it" {
-  var office = Office.new().stopped_at(:offered, none)
+  var office = Office.new().last_stop_at(:offered, none)
   original = look_at(edit office.desk, "/scans/jan")
   office.usb.write_file("/archive/2027", "mine")
 
@@ -47,8 +47,8 @@ test "a move retreats if its place was taken before the target heard of it" {
 }
 
 test "a move retreats if another has come to hold its place" {
-  first = Office.new().stopped_at(:offered, none)
-  var second = Office { ..Office.new(), usb: first.usb }.stopped_at(:handed_over, :complete)
+  first = Office.new().last_stop_at(:offered, none)
+  var second = Office { ..Office.new(), usb: first.usb }.last_stop_at(:handed_over, :complete)
   var first_desk = copy first.desk
 
   expect recover(edit first_desk, edit second.usb)[0].outcome == :retreated(:held("/archive/2027"))
@@ -56,7 +56,7 @@ test "a move retreats if another has come to hold its place" {
 }
 
 test "a move retreats if the target has filled up, and gives its space back" {
-  var office = Office.new().stopped_at(:offered, :copying)
+  var office = Office.new().last_stop_at(:offered, :copying)
   original = look_at(edit office.desk, "/scans/jan")
   filler = office.usb.free_bytes()
   office.usb.write_file("/filler", scan(0, filler))
@@ -67,7 +67,7 @@ test "a move retreats if the target has filled up, and gives its space back" {
 }
 
 test "a folder that has appeared can be changed, or moved back, before the recovery" {
-  var office = Office.new().stopped_at(:handed_over, :published)
+  var office = Office.new().last_stop_at(:handed_over, :published)
   office.usb.write_file("/archive/2027/lease", "amended")
   move_folder(edit office.usb, "/archive/2027", edit office.desk, "/scans/jan")
 
@@ -77,7 +77,7 @@ test "a folder that has appeared can be changed, or moved back, before the recov
 }
 
 test "a full catalog can't stop a move that has been copied" {
-  var office = Office.new().stopped_at(each(Phase.offered, :handed_over), :complete)
+  var office = Office.new().last_stop_at(each(Phase.offered, :handed_over), :complete)
   for count in 0..200 {
     office.desk.hard_link("/other", "/{count}") catch :catalog_full {}
     office.usb.hard_link("/other", "/{count}") catch :catalog_full {}
@@ -88,7 +88,7 @@ test "a full catalog can't stop a move that has been copied" {
 }
 
 test "the source can cancel a move alone, and the target's copy goes when they meet" {
-  var office = Office.new().stopped_at(:offered, each(none, some(Phase.copying), some(:complete)))
+  var office = Office.new().last_stop_at(:offered, each(none, some(Phase.copying), some(:complete)))
   id = office.desk.pending_moves()[0].id
   for _ in 0..2 { office.desk.cancel_move(id) }
   office.desk.write_file("/scans/jan/lease", "amended")
@@ -99,7 +99,7 @@ test "the source can cancel a move alone, and the target's copy goes when they m
 }
 
 test "neither volume can cancel a move that has been handed over" {
-  var office = Office.new().stopped_at(:handed_over, :complete)
+  var office = Office.new().last_stop_at(:handed_over, :complete)
   id = office.desk.pending_moves()[0].id
   expect office.desk.cancel_move(id) fails :cannot_cancel
   expect office.usb.cancel_move(id) fails :cannot_cancel
@@ -122,7 +122,7 @@ test "a canceled move's copy is discarded in time to make room for an earlier mo
 
 test "while the folder is visible on neither volume, each can read all of it alone" {
   var start = Office.new()
-  office = start.stopped_at(:handed_over, :complete)
+  office = start.last_stop_at(:handed_over, :complete)
   var volume = each(office.desk, office.usb)
   hidden = try volume.pending_moves()[0].hidden_path
 
@@ -136,7 +136,7 @@ test "while the folder is visible on neither volume, each can read all of it alo
 }
 
 test "a slash after the hidden prefix doesn't lead to the visible files" {
-  var desk = Office.new().stopped_at(:handed_over, :complete).desk
+  var desk = Office.new().last_stop_at(:handed_over, :complete).desk
   id = desk.pending_moves()[0].id
   expect desk.list("hidden:/").map(entry => entry.name) == ["{id}"]
   expect desk.read_file("hidden:/{id}/lease") == scan(1, 5000)

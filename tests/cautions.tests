@@ -6,7 +6,7 @@ import ./office { Office, capacity, look_at }
 
 test "recovering with an out-of-date source reports moved, and leaves the real one mismatched" {
   start = Office.new()
-  var office = start.stopped_at(:handed_over, :published)
+  var office = start.last_stop_at(:handed_over, :published)
   var mixed = Office { desk: start.desk, usb: office.usb }
   expect mixed.recover() == [:moved] and look_at(edit mixed.desk, "/scans/jan") is not none
 
@@ -30,11 +30,10 @@ test "a hidden original counts as a hard link outside a folder" {
   var start = Office.new(), third = Volume.format(capacity)
   start.desk.make_folder("/b")
   start.desk.hard_link("/scans/jan/blank", "/b/blank")
-  moments = start.interruptions_of(:usb, 0, (edit both) => {
+  var office = start.first_stop_at(:handed_over, :complete, (edit both) => {
     move_folder(edit both.desk, "/scans/jan", edit both.usb, "/jan", outside_links: :split)
   })
 
-  var office = copy try moments.first_where(moment => moment.phases().0 == :handed_over)
   expect move_folder(edit office.desk, "/b", edit third, "/b") fails :linked_outside("/b/blank")
   _ = office.recover()
   move_folder(edit office.desk, "/b", edit third, "/b")

@@ -92,11 +92,10 @@ test "an absolute link in a hidden original leads to the visible files" {
   var start = Office { desk: desk_with(["/a"], 1000), usb: Volume.format(large_capacity) }
   start.desk.symlink("scan", "/a/near")
   start.desk.symlink("/a/scan", "/a/whole")
-  moments = start.interruptions_of(:usb, 0, (edit both) => {
+  var office = start.first_stop_at(:handed_over, :complete, (edit both) => {
     move_folder(edit both.desk, "/a", edit both.usb, "/b")
   })
 
-  var office = copy try moments.first_where(moment => moment.phases().0 == :handed_over)
   hidden = try office.desk.pending_moves()[0].hidden_path
   expect office.desk.read_file("{hidden}/near") == scan(0, 1000)
   expect office.desk.read_file("{hidden}/whole") fails :missing("/a")

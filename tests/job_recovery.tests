@@ -1,12 +1,10 @@
 // Rules 7 and 8: a job that's unplugged at any moment.
 
-import safemove { Outcome, Phase, Receipt, Volume, recover }
+import safemove { Outcome, Receipt, Volume, recover }
 import ./helpers { all_bytes, endings, friday, friday_office, moves_of, run }
-import ./office { Office, Pulled, look_at, scan }
+import ./office { Office, Pulled, look_at, recover_both, scan }
 
 fn run_friday(edit office: Office) { _ = run(edit office, friday) }
-
-fn recover_both(edit office: Office) { _ = recover(edit office.desk, edit office.usb) }
 
 // Expects all three folders, whole, or none of them. Returns whether they're there.
 fn shows_all(edit volume: Volume, paths: [Text]) -> Bool {
@@ -82,14 +80,8 @@ test "a job's recovery can be interrupted anywhere too" {
   }
 }
 
-// Returns the office at the first moment when the job had these phases.
-fn stopped_at(start: Office, desk: Phase?, usb: Phase?) -> Office {
-  moments = start.interruptions_of(:usb, 0, run_friday)
-  moments.first_where(office => office.phases() == (desk, usb)) else panic("a job has these phases")
-}
-
 test "just after the decisive write, each volume alone can read all of a job's folders" {
-  office = stopped_at(friday_office(), :handed_over, :complete)
+  office = friday_office().first_stop_at(:handed_over, :complete, run_friday)
   var volume = each(office.desk, office.usb)
   expect not shows_all(edit volume, ["/post", "/leases", "/invoices"])
   expect volume.receipts().is_empty()
@@ -111,13 +103,14 @@ test "each of a job's hidden folders can be read from the moment that the target
 
 test "a mismatched job stays unfinished" {
   backup = friday_office()
-  var office = Office { ..stopped_at(backup, :handed_over, :complete), usb: backup.usb }
+  now = backup.first_stop_at(:handed_over, :complete, run_friday)
+  var office = Office { ..now, usb: backup.usb }
   expect office.recover() == List.filled(3, Outcome.mismatched)
   expect office.desk.pending_moves().size == 3 and office.desk.receipts().is_empty()
 }
 
 test "a receipt that's cleared before the target has forgotten its job doesn't come back" {
-  var office = stopped_at(friday_office(), none, :published)
+  var office = friday_office().first_stop_at(none, :published, run_friday)
   office.desk.clear_receipt(office.desk.receipts()[0].id)
   expect office.recover() == List.filled(3, Outcome.moved) and office.desk.receipts().is_empty()
 }

@@ -58,7 +58,7 @@ test "a move needs two different volumes, both mounted" {
 
 // What such a volume has in memory may be a change that its disk never got.
 test "nothing is decided or reported from an unplugged volume's records" {
-  var office = Office.new().stopped_at(:offered, :complete)
+  var office = Office.new().last_stop_at(:offered, :complete)
   id = office.desk.pending_moves()[0].id
   office.desk.unplug_after(0)
   expect office.desk.cancel_move(id) fails Unplugged {}

@@ -45,6 +45,9 @@ pub fn Office.recover(edit self) -> List<Outcome> {
   recover(edit @desk, edit @usb, batch_sectors).map(move => move.outcome)
 }
 
+// A recovery as work to interrupt. It has the default batch, which suits large scans.
+pub fn recover_both(edit office: Office) { _ = recover(edit office.desk, edit office.usb) }
+
 pub type Pulled = desk | usb
 
 // Runs some work with one volume set to be unplugged, and then mounts each from its disk. Returns
@@ -91,10 +94,28 @@ pub fn Office.phases(self) -> (Phase?, Phase?) {
   (@desk.pending_moves().first()?.phase, @usb.pending_moves().first()?.phase)
 }
 
-// Returns the office at the last moment when its move had these phases.
-pub fn Office.stopped_at(self, desk: Phase?, usb: Phase?) -> Office {
-  moments = @interruptions(:desk, 0) + @interruptions(:usb, 0)
-  moments.last_where(office => office.phases() == (desk, usb)) else panic("a move has these phases")
+// Returns the office at each moment when pulling the disk out of some work leaves these phases.
+fn Office.stops_at(
+  self,
+  desk: Phase?,
+  usb: Phase?,
+  work: fn(edit Office) fails Unplugged | Refusal,
+) -> List<Office> {
+  @interruptions_of(:usb, 0, work).filter(office => office.phases() == (desk, usb))
+}
+
+pub fn Office.first_stop_at(
+  self,
+  desk: Phase?,
+  usb: Phase?,
+  work: fn(edit Office) fails Unplugged | Refusal,
+) -> Office {
+  @stops_at(desk, usb, work).first() else panic("the work has these phases")
+}
+
+// The work is the office's usual move. At its last moment in `copying`, most of it has been copied.
+pub fn Office.last_stop_at(self, desk: Phase?, usb: Phase?) -> Office {
+  @stops_at(desk, usb, (edit office) => office.move()).last() else panic("a move has these phases")
 }
 
 // What a user can see at one path. A file's `first_name` is the first path that shares its

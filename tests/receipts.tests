@@ -5,7 +5,7 @@ import ./helpers {
   a_and_b, all_bytes, empty_office, endings, friday, friday_office, interrupted_office, moves_of,
   names_in, run,
 }
-import ./office { Office, Pulled, scan }
+import ./office { Office, Pulled, recover_both, scan }
 
 test "the source alone keeps a job's receipt until it's cleared" {
   var office = friday_office()
@@ -78,10 +78,7 @@ test "a job retreats whole from a target that has filled up, and its receipt say
   var start = interrupted_office()
   start.usb.write_file("/filler", scan(9, 500_000))
 
-  var moments = start.interruptions_of(each(Pulled.all), each(0..4), (edit both) => {
-    _ = recover(edit both.desk, edit both.usb)
-  })
-
+  var moments = start.interruptions_of(each(Pulled.all), each(0..4), recover_both)
   moments.push(start)
   for edit office in moments {
     expect office.desk.pending_moves().is_empty() == (office.desk.receipts().size == 1)

@@ -98,7 +98,7 @@ test "resuming reads at most one batch of the source again" {
 }
 
 test "a move finishes even if the disk never stays in for more than one batch" {
-  var office = Office.new().stopped_at(:offered, none), sessions = 0
+  var office = Office.new().last_stop_at(:offered, none), sessions = 0
   while office.interrupt(:usb, 6, sessions, (edit both) => { _ = both.recover() }) {
     sessions += 1
     expect sessions < 10
@@ -128,7 +128,7 @@ test "a volume that's mounted alone, or meets a stranger, writes nothing" {
 
 test "an out-of-date copy of a volume is no reason to delete anything" {
   backup = Office.new()
-  now = backup.stopped_at(:handed_over, :complete)
+  now = backup.last_stop_at(:handed_over, :complete)
   var mixed = each(Office { ..now, usb: backup.usb }, Office { ..now, desk: backup.desk })
   before = (mixed.desk.traffic(), mixed.usb.traffic())
   expect mixed.recover() == [:mismatched]
@@ -136,7 +136,7 @@ test "an out-of-date copy of a volume is no reason to delete anything" {
 }
 
 test "a retreat can be interrupted anywhere" {
-  var canceled = Office.new().stopped_at(:offered, :complete)
+  var canceled = Office.new().last_stop_at(:offered, :complete)
   canceled.desk.cancel_move(canceled.desk.pending_moves()[0].id)
   original = original_folder()
   pulled = each(Pulled.all)

@@ -7,7 +7,7 @@ import safemove {
 import ./helpers {
   a_and_b, desk_with, endings, fill_catalog, large_capacity, moves_of, names_in, run,
 }
-import ./office { Office, Pulled, look_at, scan }
+import ./office { Office, Pulled, look_at, recover_both, scan }
 
 // Returns the office at the first moment when pulling the disk leaves this many more bytes on it.
 fn pulled_with(
@@ -98,7 +98,7 @@ const phases_with_whole_copies: List<(Phase?, Phase)> = [
 test "a sweep keeps a complete copy, and an original that has been handed over" {
   var start = Office.new()
   (desk_phase, usb_phase) = each(phases_with_whole_copies)
-  var office = start.stopped_at(desk_phase, usb_phase)
+  var office = start.last_stop_at(desk_phase, usb_phase)
   expect_nothing_to_sweep(edit office.desk)
   expect_nothing_to_sweep(edit office.usb)
 
@@ -107,8 +107,6 @@ test "a sweep keeps a complete copy, and an original that has been handed over" 
 }
 
 fn sweep_disk(edit office: Office) { _ = office.usb.sweep() }
-
-fn recover_both(edit office: Office) { _ = recover(edit office.desk, edit office.usb) }
 
 test "a sweep that's unplugged is whole or not at all" {
   start = half_moved()
@@ -209,8 +207,7 @@ test "a swept job gets one receipt, wherever its recovery is unplugged" {
 test "a job that was refused before it was swept keeps its first reason" {
   var start = half_done_job()
   start.usb.write_file("/filler", scan(9, start.usb.free_bytes()))
-  moments = start.interruptions_of(:usb, 0, recover_both)
-  var office = copy try moments.first_where(moment => moment.phases() == (:withdrawn, :copying))
+  var office = start.first_stop_at(:withdrawn, :copying, recover_both)
 
   expect office.usb.sweep().freed_bytes == 392_192
   expect office.recover() == List.filled(2, Outcome.retreated(:disk_full))
@@ -304,8 +301,7 @@ test "wherever a copy was cut short, a sweep gives back all of its room" {
 
 test "an out-of-date copy of the target that's swept is no reason to delete the original" {
   var start = half_moved()
-  moments = start.interruptions_of(:usb, 0, recover_both)
-  now = try moments.first_where(office => office.phases() == (:handed_over, :complete))
+  now = start.first_stop_at(:handed_over, :complete, recover_both)
   var mixed = Office { desk: now.desk, usb: start.usb }
   sweep_disk(edit mixed)
 
