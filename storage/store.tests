@@ -8,15 +8,16 @@ import ./tree { root }
 
 fn small_store() -> Store { Store.format(uuid.max_value, 4096, 1024) }
 
-fn Store.add_file(edit self, name: Str, contents: [u8]) {
-  require @tree.child(root, name) is none
+// Makes or rewrites a file in the root, as `Volume.write_file` does.
+fn Store.write_file(edit self, name: Str, contents: [u8]) {
+  file = @tree.child(root, name) else @tree.next_id
+  edits: List<Edit> = if file == @tree.next_id {
+    [:new_file(file), :link(root, name, file)]
+  } else {
+    [:truncate(file)]
+  }
 
-  var draft = Draft.new()
-  file = @tree.next_id
-  draft.add(:new_file(file))
-  draft.add(:link(root, name, file))
-  @append_without_room_check(edit draft, file, contents)
-  @commit(draft)
+  @append_and_commit_if_room(Draft.new(edits), file, contents)
 }
 
 fn Store.remove_file(edit self, name: Str) {
@@ -38,7 +39,7 @@ test "a file is saved whole or not at all, in a record or in a snapshot" {
       var interrupted = copy store
       interrupted.unplug_after(operations, round)
       is_saved = {
-        interrupted.add_file("page", contents)
+        interrupted.write_file("page", contents)
         true
       } catch Unplugged(_) {
         false
@@ -50,27 +51,27 @@ test "a file is saved whole or not at all, in a record or in a snapshot" {
       expect interrupted.free_sectors() == if found is none { 8 } else { 5 }
     }
 
-    store.add_file("page", contents)
+    store.write_file("page", contents)
     store.remove_file("page")
   }
 }
 
 test "contents that don't fit are refused" {
   var store = small_store()
-  expect store.add_file("big", List.filled(4097, u8(1))) fails :disk_full
-  store.add_file("exact", List.filled(4096, u8(1)))
+  expect store.write_file("big", List.filled(4097, u8(1))) fails :disk_full
+  store.write_file("exact", List.filled(4096, u8(1)))
   expect store.free_sectors() == 0 and store.file_named("big") is none
 }
 
 test "a full catalog refuses new names, and still lets old ones go" {
   var store = small_store(), count = 0
   loop {
-    store.add_file("{count}", "") catch :catalog_full { break }
+    store.write_file("{count}", "") catch :catalog_full { break }
     count += 1
   }
 
   store.remove_file("0")
-  store.add_file("a", "")
+  store.write_file("a", "")
   store.mount()
   expect count > 5 and store.tree.nodes.size == Tree.new().nodes.size + count
 }
@@ -159,91 +160,6 @@ test "an intent record is saved in the same write as its edits" {
   }
 }
 
-// Two disks as release 3 left them, in hex, by sector. /a holds a page and a link to "/a/page",
-// and is moving to /b. The offer is in a snapshot, and the first batch is in a record.
-const old_source: List<(Size, Text)> = [
-  (0, "d02fcbc3931d78180000000000000000080000000000000005"),
-  (
-    6,
-    """
-      ee90dfed368649170500000000000000170100000000000084a42e5e59d85d12de62621f074ea6c633af9fa3
-      1f0087cd9265373f88857d744e85328e56d278e882302519ce6204452f70616765181982d16a6d7e00006085
-      610ab8151732d85d28ba614162614161621f2042626467fea6101fb539484fc461a9a8621f074ea6c633af9f
-      a31f0087cd9265373f88621f0942f90f70a839a01ffff753579360dea3c0c1f6830b3c14c119ce066c008224
-      73dfa200c1b36c64416102456c617465720501822473dfa200c1b36c6002822473dfa201c1b36c6444706167
-      6503437365650403822473dfa201c1a9fd82805bfcfaa102241ff4610c0b0604822473dfa201c13543472f61
-      2f7061676505822473dfa201c1b36c60193802621f2042626467fea6101fb539484fc461a9a802
-      """,
-  ),
-  (11, "7369676e6564"),
-]
-
-const old_target: List<(Size, Text)> = [
-  (0, "d02fcbc3931d78180000000000000000080000000000000005"),
-  (
-    1,
-    """
-      6fe5551bb5647fdc00000000000000003f0000000000000084a42e5e59d85d12de60830b3c14c119ce026400
-      822473dfa200c1b36c6001822473dfa200c1b36c6018c0621f0942f90f70a839a01ffff753579360dea302
-      """,
-  ),
-  (
-    2,
-    """
-      48e16e4c74f689110100000000000000b800000000000000825f18333d82d85da97e621f074ea6c633af9fa3
-      1f0087cd9265373f88857d744e85328e56d278e882302519ce600082d16a6d7e00026085610ab8151732d85d
-      28ba614162614161621f2042626467fea6101fb539484fc461a9a8621f074ea6c633af9fa31f0087cd926537
-      3f88621f0942f90f70a839a01ffff753579360dea3c00fb963c1381702c3b20b01582461333966616633332d
-      633661362d346530372d383833662d33373635393263643837303002c1006405
-      """,
-  ),
-  (
-    3,
-    """
-      3297d46aee991dc70200000000000000a500000000000000825f18333d82d85da97e621f074ea6c633af9fa3
-      1f0087cd9265373f88857d744e85328e56d278e882302519ce600082d16a6d7e02026085610ab8151732d85d
-      28ba614162614161621f2042626467fea6101fb539484fc461a9a8621f074ea6c633af9fa31f0087cd926537
-      3f88621f0942f90f70a839a01ffff753579360dea3c00fb963c193fc03c3b20b02447061676503c278840382
-      805bfcfaa102241ff4610c0b06
-      """,
-  ),
-  (11, "7369676e6564"),
-]
-
-fn mounted(sectors: [(Size, Text)]) -> Store {
-  var store = small_store()
-  store.disk = Disk.new(13)
-  for (sector, hex) in sectors {
-    store.disk.write(sector, codec.from_hex(hex.replace("\n", "")) else panic("it's hex"))
-  }
-
-  store.disk.flush()
-  store.mount()
-  store
-}
-
-test "a move that release 3 began can be finished" {
-  var source = mounted(old_source), target = mounted(old_target)
-  terms = source.intents.values()[0].terms
-  expect target.intents[terms.id].progress.copied == 2
-  expect mover.settle(edit source, edit target, terms, 2) == :moved
-
-  source.mount()
-  target.mount()
-  :file(page) = target.tree.node(resolve(target.tree, "/b/see").node()).body else panic("a file")
-  expect target.read(page) == "signed".bytes
-  expect source.tree.child(root, "a") is none and source.free_sectors() == 2
-}
-
-test "a copy that release 3 began can be swept" {
-  var source = mounted(old_source), target = mounted(old_target)
-  terms = source.intents.values()[0].terms
-  alone.sweep(edit target, terms)
-  target.mount()
-  expect target.free_sectors() == 2
-  expect mover.settle(edit source, edit target, terms, 2) == :retreated(:swept)
-}
-
 // Mounts a disk of this many sectors. Each line has a sector's number and its first bytes in hex,
 // and all the rest are zeros. It's a Text so that the test runner doesn't damage it, since a disk
 // keeps what was flushed and no caller can supply an image.
@@ -259,6 +175,35 @@ pub fn from_image(sectors: Size, image: Text) -> Store {
   store.disk.flush()
   store.mount()
   store
+}
+
+// Two disks of 13 sectors, as release 3 left them. /a holds a page and a link to "/a/page", and is
+// moving to /b. The offer is in a snapshot, and the first batch is in a record.
+const release_3_desk: [u8] = embed "../tests/old_disks/release-3-desk.hex"
+const release_3_usb: [u8] = embed "../tests/old_disks/release-3-usb.hex"
+
+test "a move that release 3 began can be finished" {
+  var source = from_image(13, release_3_desk.utf8_lossy())
+  var target = from_image(13, release_3_usb.utf8_lossy())
+  terms = source.intents.values()[0].terms
+  expect target.intents[terms.id].progress.copied == 2
+  expect mover.settle(edit source, edit target, terms, 2) == :moved
+
+  source.mount()
+  target.mount()
+  :file(page) = target.tree.node(resolve(target.tree, "/b/see").node()).body else panic("a file")
+  expect target.read(page) == "signed".bytes
+  expect source.tree.child(root, "a") is none and source.free_sectors() == 2
+}
+
+test "a copy that release 3 began can be swept" {
+  var source = from_image(13, release_3_desk.utf8_lossy())
+  var target = from_image(13, release_3_usb.utf8_lossy())
+  terms = source.intents.values()[0].terms
+  alone.sweep(edit target, terms)
+  target.mount()
+  expect target.free_sectors() == 2
+  expect mover.settle(edit source, edit target, terms, 2) == :retreated(:swept)
 }
 
 // How earlier releases saved an offer, and the links that it has to rewrite.
@@ -314,17 +259,6 @@ type Sectors = Int where 0 <= it <= 6
 type FileName = Int where 0 <= it < 8
 type RoomLeft = Int where -10 <= it <= 130
 
-fn Store.write(edit self, name: Str, sectors: Size) {
-  file = @tree.child(root, name) else @tree.next_id
-  edits: List<Edit> = if file == @tree.next_id {
-    [:new_file(file), :link(root, name, file)]
-  } else {
-    [:truncate(file)]
-  }
-
-  @append_and_commit_if_room(Draft.new(edits), file, List.filled(sectors * sector_size, u8(1)))
-}
-
 // The twin has room to spare, so it shows what each write really takes.
 // The room can be below zero, as it can once a job is handed over.
 test "a write is refused exactly if it would grow the catalog past its capacity" (
@@ -332,16 +266,17 @@ test "a write is refused exactly if it would grow the catalog past its capacity"
 ) {
   var twin = Store.format(uuid.max_value, 64 * sector_size, 8000)
   for (name, sectors, room) in writes {
+    contents = List.filled(sectors * sector_size, u8(1))
     var store = copy twin
     weight_before = twin.tree.weight
-    twin.write("{name}", sectors)
+    twin.write_file("{name}", contents)
     growth = twin.tree.weight - weight_before
 
     store.tree.weight = store.journal.snapshot_limit() / 2 - room
     if growth <= max(room, 0) {
-      expect store.write("{name}", sectors) succeeds
+      expect store.write_file("{name}", contents) succeeds
     } else {
-      expect store.write("{name}", sectors) fails :catalog_full
+      expect store.write_file("{name}", contents) fails :catalog_full
     }
   }
 }

@@ -7,13 +7,13 @@ import ./office { Office, Pulled, look_at }
 // Release 2 wrote these. The desk has /a/scan, and the links /a/see to "/a/scan" and
 // /a/up to "../a/scan". The disk has an unrelated /a/scan. /a is moving to /b, and the disk was
 // pulled after no operations, or after 10.
-const desk_after_0: [u8] = embed "old_disks/desk-after-0.hex"
-const usb_after_0: [u8] = embed "old_disks/usb-after-0.hex"
-const desk_after_10: [u8] = embed "old_disks/desk-after-10.hex"
-const usb_after_10: [u8] = embed "old_disks/usb-after-10.hex"
+const desk_after_0: [u8] = embed "old_disks/release-2-desk-after-0.hex"
+const usb_after_0: [u8] = embed "old_disks/release-2-usb-after-0.hex"
+const desk_after_10: [u8] = embed "old_disks/release-2-desk-after-10.hex"
+const usb_after_10: [u8] = embed "old_disks/release-2-usb-after-10.hex"
 
 // Release 5 then resumed the second of those, and was pulled once the copy was complete.
-const usb_copied_wrongly: [u8] = embed "old_disks/usb-copied-wrongly.hex"
+const usb_copied_wrongly: [u8] = embed "old_disks/release-5-usb-copied-wrongly.hex"
 
 fn old_office(is_on_both: Bool) -> Office {
   if is_on_both {
