@@ -1,7 +1,21 @@
 # safemove
-A Stet package that moves whole folders between two simulated volumes, so that unplugging either one
-never loses a file. A move that's interrupted resumes when the volumes meet again, and copies at
-most one small batch a second time.
+safemove is a Stet package that moves whole folders between two simulated volumes, so that unplugging
+either one never loses a file. Think of an office that moves the day's scans from its desk machine to
+a removable disk, which people pull out too soon. A move that's interrupted resumes when the volumes
+meet again, and copies at most one small batch a second time. The volumes are kept in memory, so the
+package never touches your real files.
+
+## Moving a folder
+Make a project and add the package to it, where DIR is the folder that holds this file.
+
+```sh
+stet new closing tool empty
+cd closing
+stet add DIR office/safemove
+echo '  may use Random' >> package.stet
+```
+The last line lets the package use random numbers, from which it takes the ids of volumes and moves.
+Then put this in src/main.stet, and run it with `stet run`.
 
 ```stet
 import office/safemove { Unplugged, Volume }
@@ -19,34 +33,36 @@ fn main() {
   Console.print(usb.read_file("/friday/lease.txt").utf8_lossy())
 }
 ```
-That prints `/today: moved` and `signed`.
-
-Add the package with `stet add DIR office/safemove`, and grant it `may use Random`, from which it
-takes the ids of volumes and moves. For a longer story, build the demo:
-`stet build demo/main.stet -o tmp/demo && tmp/demo`.
+That prints `/today: moved` and `signed`. The *source* of this move is the desk, and its *target* is
+the disk. For a longer story, run `stet run demo/main.stet` in the package's own folder.
 
 ## The calls
 | Call | What it does |
 |-|-|
-| `move_folder(edit source, from, edit target, to)` | Moves a folder. It also takes `batch_sectors:` and `outside_links:`. |
-| `move_folders(edit source, folders, edit target)` | Moves several as one job, with the same options, and returns its id. |
-| `recover(edit one, edit other)` | Settles each unfinished move between two volumes, as `moved`, `retreated` or `mismatched`. |
-| `volume.pending_moves()` | Lists its unfinished moves, each with a path for reading what it keeps hidden. |
-| `volume.cancel_move(id)` | Calls a move or a job off, on its source alone, if it hasn't been handed over. |
-| `volume.sweep()` | Drops the incomplete copies on one volume alone, and returns their `ids` and the `freed_bytes`. |
-| `volume.receipts()`, `volume.clear_receipt(id)` | List what became of the jobs that ended on this source, and clear one's receipt. |
-| `Volume.format(capacity)` | Makes an empty volume in memory. For many small files, give a `catalog_capacity:` too. |
-| `unplug()`, `unplug_after(operations, seed)`, `mount()` | Pull the disk out, now or during a later call, and plug it back in. |
-| `make_folder`, `write_file`, `hard_link`, `symlink`, `remove_all` | Change a volume, whole or not at all. |
-| `list`, `read_file`, `free_bytes`, `traffic` | Read a volume. |
+| `move_folder(edit source, from, edit target, to)` | It moves a folder, and also takes `batch_sectors:` and `outside_links:`. |
+| `move_folders(edit source, folders, edit target)` | It moves several as one job, with the same options, and returns its id. |
+| `recover(edit one, edit other)` | It settles each unfinished move between two volumes, as `moved`, `retreated` or `mismatched`. |
+| `volume.pending_moves()` | It lists its unfinished moves, each with a path for reading what it keeps hidden. |
+| `volume.cancel_move(id)` | It calls a move or a job off, on its source alone, if it hasn't been handed over. |
+| `volume.sweep()` | It drops the incomplete copies on one volume alone, and returns their `ids` and the `freed_bytes`. |
+| `volume.receipts()`, `volume.clear_receipt(id)` | These list what became of the jobs that ended on this source, and clear one's receipt. |
+| `Volume.format(capacity)` | It makes an empty volume in memory. For many small files, give a `catalog_capacity:` too. |
+| `unplug()`, `unplug_after(operations, seed)`, `mount()` | These pull the disk out, now or during a later call, and plug it back in. |
+| `make_folder`, `write_file`, `hard_link`, `symlink`, `remove_all` | These change a volume, whole or not at all. |
+| `list`, `read_file`, `free_bytes`, `traffic` | These read a volume. |
 
 A call fails with a `Refusal`, and then no file has changed, or with `Unplugged`, and then it may
-have taken effect. safemove.stet and volume.stet describe each one.
+have taken effect. safemove.stet describes the calls that need both volumes, and volume.stet those
+that work on one.
 
 Hard links within the folder still share their contents after a move. Symbolic links within it still
 lead to the same files, and are rewritten if they named its old place. A file that also has a hard
 link outside the folder stops the move, unless you pass `outside_links: :split`. A name in the hidden
 original of an unfinished move still counts as one, until recovery deletes that original.
+
+A volume keeps its names and its records of moves in a *catalog*, whose room is separate from the room
+for files' contents. A call is refused with `catalog_full` if there's no room for its names, and with
+`disk_full` if there's none for its contents.
 
 Copying a `Volume` is like taking an image of its disk, so **don't recover with an out-of-date copy.**
 That can report an outcome that isn't true of the copy, and can leave the real volume `mismatched` for
@@ -56,27 +72,42 @@ Mounting a volume that's already mounted calls off an `unplug_after`. So to inte
 `unplug()` first, and then `unplug_after`.
 
 ## Jobs and receipts
-A job's folders all move or all stay, and its source can tell you later which it was.
+A *job* moves several folders at once. They all move or all stay, and the source keeps a *receipt*
+that tells you later which it was.
 
 ```stet
-folders = [
-  FolderMove { from: "/leases", to: "/fri/leases" },
-  FolderMove { from: "/invoices", to: "/fri/invoices" },
-]
+import office/safemove { FolderMove, Unplugged, Volume }
 
-_ = safemove.move_folders(edit desk, folders, edit usb) catch Unplugged(_) { usb.mount() }
-_ = safemove.recover(edit desk, edit usb)
-
-for receipt in desk.receipts() {  // This doesn't need the disk.
-  match receipt.ending {
-    :moved => Console.print("{receipt.folders.size} folders moved")
-    :retreated(:canceled) => Console.print("canceled")
-    :retreated(:refused(reason)) => Console.print("they stayed, because {reason}")
+fn main() {
+  var desk = Volume.format(1_000_000), usb = Volume.format(1_000_000)
+  for folder in ["/leases", "/invoices"] {
+    desk.make_folder(folder)
+    desk.write_file("{folder}/scan.pdf", List.filled(100_000, u8(1)))
   }
 
-  desk.clear_receipt(receipt.id)
+  usb.make_folder("/fri")
+  folders = [
+    FolderMove { from: "/leases", to: "/fri/leases" },
+    FolderMove { from: "/invoices", to: "/fri/invoices" },
+  ]
+
+  usb.unplug_after(10)
+  _ = safemove.move_folders(edit desk, folders, edit usb) catch Unplugged(_) { usb.mount() }
+  _ = safemove.recover(edit desk, edit usb)
+
+  for receipt in desk.receipts() {  // This doesn't need the disk.
+    match receipt.ending {
+      :moved => Console.print("{receipt.folders.size} folders moved")
+      :retreated(:canceled) => Console.print("canceled")
+      :retreated(:refused(reason)) => Console.print("they stayed, because {reason}")
+    }
+
+    desk.clear_receipt(receipt.id)
+  }
 }
 ```
+That prints `2 folders moved`.
+
 A job is refused whole, with no receipt, if its list is empty, if a folder or a destination breaks a
 single move's rules, if two folders or two destinations overlap, or if the contents don't fit
 together. Once it's recorded, its source shows it in `pending_moves` or in `receipts` until you
@@ -91,12 +122,16 @@ is going. `recover` and `pending_moves` give an entry for each folder, all with 
 
 ## Sweeping
 An interrupted move's hidden copy takes room on the target until the volumes meet. To get that back
-without the source, sweep the target. Nothing is swept unless you ask.
+without the source, sweep the target. That works even on a volume that's full, of contents or of
+names. Nothing is swept unless you ask. To try it, put these lines just before the call of `recover`
+in the job above.
 
 ```stet
-swept = usb.sweep()
-Console.print("{swept.ids.size} moves swept, {swept.freed_bytes} bytes freed")
+  swept = usb.sweep()
+  Console.print("Swept {swept.ids.size}, and freed {swept.freed_bytes} bytes.")
 ```
+It then prints `Swept 1, and freed 65024 bytes.`, and the receipt says that the folders stayed.
+
 A swept move's destinations are free at once, and `pending_moves` lists it as `swept`. Recovery
 copies nothing and reports `:retreated(:swept)`. A job's receipt says `:retreated(:refused(:swept))`,
 unless the job had already been canceled or refused. The folders are still whole on the source.
@@ -106,6 +141,9 @@ Only copies that are incomplete, in the phase `copying`, are swept. A `complete`
 alone can't tell.
 
 ## How a move works
+Each volume keeps an *intent record* of a move until it ends, and one write on the source decides
+whose the folder is.
+
 | Step | Volume | What it saves, in one write |
 |-|-|-|
 | 1 | source | Its intent, with the links to rewrite. The folder stays visible, but can't be changed. |
@@ -116,9 +154,10 @@ alone can't tell.
 | 6 | source | The deletion of the original and of its record, and a job's receipt. |
 | 7 | target | The deletion of its record. |
 
-Recovery carries on from whichever step the two records show. Before step 4, a move retreats if it's
-canceled or swept, or the target has lost the room or the place for it. After step 4 it can only
-finish. A job takes the same steps, each for all of its folders at once.
+Recovery carries on from whichever step the two records show. Before step 4, a move *retreats*,
+which leaves the folder on its source, if it's canceled or swept, or the target has lost the room or
+the place for it. Otherwise it finishes, and after step 4 it can only finish. A job takes the same
+steps, each for all of its folders at once.
 
 The disks lose or garble any sectors that weren't flushed when they're unplugged. They keep what was
 flushed, so wear and bit rot aren't simulated, and files' contents have no checksums.
@@ -133,18 +172,18 @@ folders doesn't slow other changes to its volumes.
 Disks that earlier releases wrote still open, and their moves can be resumed or swept. An earlier
 release may not read a disk once this one has recorded a move on it, or changed it during one.
 
-This is release 6. To tell which release another copy of the package is, look in its saved/ folder
-for the file with the highest number. No call says which release wrote a disk, so go by the programs
-that have used it.
+This is release 6. The package has no version number, so to tell which release another copy is, search
+its .stet files for the words below, from the top. The first that you find gives the release. No call
+says which release wrote a disk, so go by the programs that have used it.
 
-| Release | Highest file in saved/ | Commit | What it added |
+| Release | Word to find | Commit | What it added |
 |-|-|-|-|
-| 1 | 0001 | c83dd65 | It moves a folder, and recovers the move. |
-| 2 | 0001 | 07baa19 | A split file stays held until its original is deleted. Its disks are like release 1's. |
-| 3 | 0002 | dcebe84 | A move records where its symbolic links led when it began. |
-| 4 | 0003 | 7e33545 | It has `move_folders` and receipts. |
-| 5 | 0004 | 22a589a | It has `sweep`. |
-| 6 | 0005 or 0006 | | It rewrites the links of moves that release 1 or 2 began. |
+| 6 | `Listing` | This one | It rewrites the links of moves that release 1 or 2 began. |
+| 5 | `Volume.sweep` | 22a589a | It sweeps incomplete copies. |
+| 4 | `move_folders` | 7e33545 | It has jobs and receipts. |
+| 3 | `InwardLinks` | dcebe84 | A move records where its symbolic links led when it began. |
+| 2 | `is_split_by` | 07baa19 | A split file can't be rewritten until its original is deleted. |
+| 1 | None of those | c83dd65 | It moves a folder, and recovers the move. |
 
 Releases 1 and 2 didn't record where a folder's symbolic links led when its move began. So the links
 of such a move go by where they lead at recovery. If one passes through a link or a folder outside
@@ -159,9 +198,37 @@ since, its links can still be wrong in two cases:
   and retreats if the target has no room to. If that release made the decisive write, they stay wrong.
 
 ## What's proved
-The proofs are about the *catalog* that a volume has in memory: its names, where its files' contents
+These are the package's promises. Most are only partly proved, so each says which part is proved and
+which is only tested.
+
+- **Unplugging never loses your folder, and after recovery it's visible on exactly one volume.** It's
+  proved that a move takes its steps in a safe order, and, of a model of the two volumes, that this
+  order keeps the promise. That the disks really hold what the steps saved is only tested.
+- **You're told the truth about a move.** It's proved that a recorded move is reported as `moved` only
+  once the target has shown its copy, and as `retreated` only if the source never gave the folder up.
+  That recovery finds every unfinished move is only tested.
+- **A job's folders all move or all stay, and its receipt says which.** It's proved that one write
+  decides for all of them, and that settling the job leaves it either unfinished or with one true
+  receipt. That the receipt has the paths that you gave, and outlasts unplugging, is only tested.
+- **Resuming copies at most one small batch again.** It's proved that each batch is within its limit,
+  and starts where the last saved one ended. That the progress outlasts unplugging is only tested.
+- **A volume alone never discards what depends on the other.** It's proved that its everyday calls
+  leave alone whatever no visible folder leads to, and that a sweep drops only what's under incomplete
+  copies. That a move's hidden folder is apart from everything else is only tested.
+- **A refused change to one volume changes nothing.** This is proved. That a valid call is accepted is
+  only tested.
+- **A sweep reports exactly the bytes that it frees.** It's proved that they're what the free space
+  gains. That all of a swept copy's room comes back is only tested.
+- **Hard links and symbolic links within your folder survive the move.** This is only tested.
+
+To check them yourself, run `stet prove --thorough` and `stet test --thorough --scripts` in the
+package's own folder.
+
+### The limits of the proofs
+The proofs are about the catalog that a volume has in memory: its names, where its files' contents
 are, its records of moves and its receipts. To *settle* a move is to take it from where it stands to
-its end, as `move_folder`, `move_folders` and `recover` do. These limits apply to every rule below:
+its end, as `move_folder`, `move_folders` and `recover` do. These limits apply to every promise above
+and every rule below:
 - A volume that's unplugged forgets that catalog, and may lose the change that it was saving. What
   it shows after the next mount is only tested, even where a rule says "even if it's unplugged".
 - Where a rule says that a step copies, hides or shows something, the step is proved to ask for that
@@ -169,7 +236,9 @@ its end, as `move_folder`, `move_folders` and `recover` do. These limits apply t
 - That a file's bytes reach the disk, aren't overwritten and read back the same is only tested.
 - A rule about a call's result doesn't cover a call that panics.
 
-**The protocol**
+### The rules that are proved
+**The protocol.** These support the promises that your folder is never lost, and that you're told the
+truth about it.
 - Each step of a move changes the two intent records only as the protocol allows, and leaves other
   moves' records alone. The source hands over only when the target's record says that its copy is
   complete, and the target shows its copy only when the source's record says that it has handed over.
@@ -187,7 +256,8 @@ its end, as `move_folder`, `move_folders` and `recover` do. These limits apply t
 - Settling a move takes a bounded number of steps. That each step ends is only tested.
 - A move can't be canceled on its target, or once it has been handed over.
 
-**Jobs.** All that's proved of a move holds for a job.
+**Jobs.** All that's proved of a move holds for a job. These support the promise that its folders go
+together, and that its receipt says where.
 - The decisive write takes every folder in the job's record out of its place, and one write on the
   target gives each copy its place. That the record has the paths that you gave is only tested.
 - A job that's refused before it's recorded leaves both volumes as they were. One that succeeds has
@@ -201,7 +271,8 @@ its end, as `move_folder`, `move_folders` and `recover` do. These limits apply t
   `mount` and `clear_receipt`. Clearing removes one receipt, with that id, and keeps the others in
   order. It's refused if there's none.
 
-**The copy.** A move lists its work in units, one for each name and one for each sector.
+**The copy.** These support the promises that your folder arrives whole, and that resuming repeats
+little. A move lists its work in *units*, one for each name and one for each sector.
 - The copy starts at the list's first unit, and `complete` is saved only at its last. Each batch
   saves the work of exactly the units that it moves past, together with the new position. The bytes
   that it passes on for each file are those that it read for that file. That the list describes the
@@ -209,7 +280,8 @@ its end, as `move_folder`, `move_folders` and `recover` do. These limits apply t
 - A batch starts at the saved position, has no more units than its limit, and reads no more sectors
   than that from the source. That the limit is the `batch_sectors` that you gave is only tested.
 
-**A volume alone**
+**A volume alone.** These support the promises that it discards nothing that depends on the other, and
+that a refusal changes nothing.
 - No method of `Volume` but `mount` and `sweep` changes, deletes or reveals a file, folder or link
   that no visible folder leads to. That a move's hidden folder is such a one is only tested.
 - None but `mount`, `cancel_move` and `sweep` changes an intent record. Mounting never writes to the
@@ -219,8 +291,9 @@ its end, as `move_folder`, `move_folders` and `recover` do. These limits apply t
 - A file that a move splits still has a visible name, but `write_file` won't rewrite it until the
   original is deleted or the move is called off. Finding those files is only tested.
 
-**Sweeping.** The first two of these assume that the catalog files each move's record under that
-move's id, which is only tested.
+**Sweeping.** These support the promises that a sweep drops only incomplete copies, and reports what
+it frees. The first two assume that the catalog files each move's record under that move's id, which
+is only tested.
 - Even if it's unplugged, a sweep changes no record but from `copying` to `swept`. If it succeeds, it
   has done that to every incomplete copy's record.
 - It changes no receipt, and no file, folder or link but those under the incomplete copies' hidden
@@ -233,10 +306,11 @@ move's id, which is only tested.
   offering it and the settling finishes, it retreats with the reason `swept`. That a single move keeps
   this reason through an interrupted recovery is only tested.
 
-**Saving**
+**Saving.** This supports every promise about unplugging.
 - A change that's saved ends with a write of one sector, with a flush before it and another after.
 
 ## What's only tested
+Besides what's noted above, the tests check these things, and nothing proves them:
 - That the files on the disks really are as the records say, that the journal reads back what it
   saved, and that recovery finds every unfinished move. The tests unplug each volume at every
   operation of a move, and again at every operation of its recovery. They also run overlapping moves
