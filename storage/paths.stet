@@ -11,6 +11,17 @@ pub fn overlap(one: [Text], other: [Text]) -> Bool {
   one.first_items(other.size) == other.first_items(one.size)
 }
 
+// Refuses paths that overlap each other. Sorting puts all that's inside a path just after it, and
+// is quicker than making a `PathSet` of a list that's nearly in order, as most are.
+pub fn check_separate(paths: [FolderPath]) {
+  var order = List.filled_by(paths.size, index => index)
+  order.sort_with((one, other) => paths[one] < paths[other])
+  for at in 1..order.size {
+    path = paths[order[at]]
+    if overlap(paths[order[at - 1]], path) { fail Refusal.overlap(path_of(path)) }
+  }
+}
+
 // Paths that come and go, kept as a tree of names. A question takes as long as its own path.
 pub type PathSet {
   steps: Map<(Int, Text), Step> = Map(),  // The key is the id of the step before, and a name.
@@ -22,36 +33,22 @@ type Step { id: Int, paths: Size = 0, ends: Size = 0 }
 
 pub fn PathSet.new() -> PathSet { PathSet {} }
 
-// Refuses paths that overlap each other. It names the first, in sorted order, that's inside another
-// or is there twice.
-pub fn PathSet.of_separate(paths: [FolderPath]) -> PathSet {
-  // With the shortest first, each path is added after any that it's inside.
-  var order = List.filled_by(paths.size, index => index)
-  order.sort_by_int(index => paths[index].size)
-
-  var set = PathSet.new(), inner = List<FolderPath>()
+pub fn PathSet.of(paths: [FolderPath]) -> PathSet {
+  var set = PathSet.new()
   set.steps.reserve(paths.size)
-  for index in order {
-    if set.add(paths[index]) { inner.push(paths[index]) }
-  }
-
-  if inner.min() is some(path) { fail Refusal.overlap(path_of(path)) }
+  for path in paths { set.add(path) }
   set
 }
 
-// Returns whether the path was there already, or is inside one that was.
-pub fn PathSet.add(edit self, path: FolderPath) -> Bool {
-  var parent = 0, is_inner = false
+pub fn PathSet.add(edit self, path: FolderPath) {
+  var parent = 0
   for depth, name in path {
     @last_id += 1
     edit step = @steps.get_or_insert((parent, name), Step { id: @last_id })
-    if step.ends > 0 { is_inner = true }
     step.paths += 1
     if depth == path.size - 1 { step.ends += 1 }
     parent = step.id
   }
-
-  is_inner
 }
 
 pub fn PathSet.remove(edit self, path: FolderPath) {

@@ -26,12 +26,12 @@ test "overlaps are found exactly as by comparing every pair" {
         paths: List<FolderPath> = [a, b, c]
         if clash(a, b) or clash(a, c) or clash(b, c) {
           inner = paths.filter(path => paths.count(outer => is_within(path, outer)) > 1)
-          expect PathSet.of_separate(paths) fails :overlap(named)
-            and named == path_of(try inner.min())
+          expect check_separate(paths) fails :overlap(named) and named == path_of(try inner.min())
           continue
         }
 
-        separate = PathSet.of_separate(paths)
+        expect check_separate(paths) succeeds
+        separate = PathSet.of(paths)
         for other in all {
           expect separate.overlaps(other) == paths.any(path => clash(path, other))
         }
@@ -53,7 +53,7 @@ test "held paths agree with a plain list, as they come and go" (calls: List<(Boo
   var held = PathSet.new(), model = List<FolderPath>()
   for (is_new, pick) in calls {
     if is_new or model.is_empty() {
-      expect held.add(all[pick]) == model.any(path => is_within(all[pick], path))
+      held.add(all[pick])
       model.push(all[pick])
     } else {
       held.remove(model.remove(pick % model.size))

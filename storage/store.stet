@@ -9,7 +9,7 @@ import ../old_disks { RecordV1 }
 import ./disk { Disk, Traffic, Unplugged, sector_size, sectors_for }
 import ./intent { Ending, Intent, MoveId, Phase, Progress, Receipt, Terms }
 import ./journal { Journal }
-import ./paths { FolderPath, PathSet, overlap }
+import ./paths { FolderPath, PathSet, check_separate, overlap }
 import ./refusal { Refusal }
 import ./room { CatalogCapacity, Room, snapshot_limit_for }
 import ./route { Route, path_of }
@@ -131,7 +131,7 @@ pub fn Store.check_not_held(self, names: [Text]) {
 
 // A move can hold these paths if they overlap neither each other nor those that are held already.
 pub fn Store.check_can_hold(self, paths: [FolderPath]) {
-  wanted = PathSet.of_separate(paths)
+  check_separate(paths)
   first = paths.find_where(path => @held.overlaps(path)) else return
   if not paths[first + 1..].any(path => @held.overlaps(path)) {
     fail Refusal.held(path_of(paths[first]))
@@ -139,6 +139,7 @@ pub fn Store.check_can_hold(self, paths: [FolderPath]) {
 
   // Of several, the refusal names the one that's held by the first move in `pending_moves`. Only
   // the records have that order.
+  wanted = PathSet.of(paths)
   for _, intent in @intents {
     intent.each_held(held => {
       if not wanted.overlaps(held) { return }
@@ -433,7 +434,7 @@ fn Store.apply(edit self, record: Record) {
 // Counts a record's weight, and holds its paths.
 fn track(intent: Intent, edit room: Room, edit held: PathSet) {
   room.add_intent(intent)
-  intent.each_held(path => { _ = held.add(path) })
+  intent.each_held(path => held.add(path))
 }
 
 fn untrack(intent: Intent, edit room: Room, edit held: PathSet) {
